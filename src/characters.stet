@@ -1,0 +1,81 @@
+// Sorts characters by the part that they play in a word. Samples and messages are both read by
+// these rules.
+import unicode
+
+pub type Kind =
+  | letter
+  | mark  // An accent or the like. It counts inside a word, but can't begin one.
+  | space
+  | skipped  // Digits, punctuation, symbols and invisible characters, which say nothing.
+
+pub fn kind(c: Char) -> Kind {
+  match c {
+    'a'..='z' | 'A'..='Z' => :letter
+    ' ' | '\t'..='\r' => :space
+    '\u{0}'..='\u{7f}' => :skipped
+
+    // Unicode's categories mislead for the next three rows, and would let a span split what a
+    // reader sees as one character. These letters attach to the character before them.
+    '\u{e33}' | '\u{eb3}' | '\u{ff9e}' | '\u{ff9f}' => :mark
+    // These signs attach to the character after them, so a word has to begin at the sign.
+    '\u{600}'..='\u{605}' | '\u{6dd}' | '\u{70f}' | '\u{890}' | '\u{891}' | '\u{8e2}' | '\u{110bd}'
+      | '\u{110cd}' => :letter
+    // This letter is an emoji, which can be joined to another.
+    '\u{2139}' => :skipped
+
+    else => match unicode.category(c) {
+      :uppercase_letter | :lowercase_letter | :titlecase_letter | :modifier_letter
+        | :other_letter => :letter
+      :nonspacing_mark | :spacing_mark => if unicode.is_default_ignorable(c) {
+        :skipped
+      } else {
+        :mark
+      }
+      else => if c.is_space() { :space } else { :skipped }
+    }
+  }
+}
+
+// The UTF-8 of one or two characters, kept off the heap.
+pub type Utf8 { buffer: [u8; 8], size: Size } where size <= 8
+
+pub fn Utf8.bytes(self) -> [u8] { @buffer[..@size] }
+
+// The bytes that are scored for a letter or a mark, which are the same in either case.
+pub fn folded(c: Char) -> Utf8 {
+  var utf8 = Utf8 { buffer: [0; 8], size: 0 }
+  utf8.add(unicode.fold_char(c))
+  utf8
+}
+
+// Whether a word can be cut between one of its letters or marks and the letter that follows.
+pub fn can_cut_between(before: Char, letter: Char) -> Bool {
+  // Whether a mark joins two letters depends on more than this pair, so assume that it does.
+  if kind(before) is :mark { return false }
+
+  var pair = Utf8 { buffer: [0; 8], size: 0 }
+  pair.add(before)
+  pair.add(letter)
+  unicode.grapheme_count(pair.bytes().utf8() else panic("two characters are valid UTF-8")) == 2
+}
+
+fn Utf8.add(edit self, c: Char) {
+  require @size <= 4
+  claim @size <= old @size + 4
+
+  code = Int(c)
+  size = c.utf8_size()
+  lead = match size {
+    1 => 0
+    2 => 0xc0
+    3 => 0xe0
+    else => 0xf0
+  }
+
+  @buffer[@size] = u8(lead | (code >> (6 * (size - 1))))
+  for i in 1..size {
+    @buffer[@size + i] = u8(0x80 | ((code >> (6 * (size - 1 - i))) & 0x3f))
+  }
+
+  @size += size
+}

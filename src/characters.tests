@@ -1,0 +1,46 @@
+import unicode
+
+test kind {
+  'q'        => :letter
+  'Ṱ'        => :letter
+  '\u{32d}'  => :mark
+  '\n'       => :space
+  '\u{a0}'   => :space
+  '7'        => :skipped
+  '’'        => :skipped
+  '😀'       => :skipped
+  '\u{fe0f}' => :skipped
+  '\u{20e3}' => :skipped
+}
+
+test can_cut_between {
+  'a', 'b'               => true
+  '語', '語'             => true
+  '\u{94d}', 'ष'         => false
+  '\u{1100}', '\u{1161}' => false
+}
+
+test "a letter is scored as the UTF-8 of its folded form" (c: Char) {
+  expect folded(c).bytes() == "{unicode.fold_char(c)}".bytes
+}
+
+expect folded('Š').bytes() == "š".bytes
+
+// The planes that are left out hold only ideographs, tags and private or unassigned characters.
+test "in all of the first two planes, no word can begin inside a character" {
+  set_time_limit(120s)
+  for code in 0..0x2_0000 {
+    c = Char.of(u32(code)) else continue
+    if kind(c) is :letter {
+      expect starts_anew(c)
+    } else {
+      expect unicode.grapheme_count("{c}a") == 2
+    }
+
+    if unicode.is_digit(c) or unicode.is_punctuation_or_symbol(c) { expect kind(c) == :skipped }
+  }
+}
+
+fn starts_anew(letter: Char) -> Bool {
+  unicode.grapheme_count(" {letter}") == 2 and unicode.grapheme_count("😀\u{200d}{letter}") == 2
+}
