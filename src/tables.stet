@@ -1,0 +1,154 @@
+// Builds the score tables from sample texts.
+//
+// A word is scored as if it had two spaces before it and one after. Each run of three bytes has a
+// cost in each language, which is how surprising its last byte is after the first two. The costs
+// for all labels lie side by side in one row, so that one vector addition scores them all.
+import unicode
+import ./characters
+
+pub const max_languages = 11
+
+// A row has a lane for each label. Lane 0 is for unknown text, and language i has lane i + 1.
+pub const lanes = 16
+pub const unknown_lane = 0
+
+pub type Lane = Int where 0 <= it < lanes
+
+// Costs are whole numbers of eighths of a bit.
+pub const units_per_bit = 8
+
+pub type Row = [u8; lanes]
+
+// The cost in a lane that has no language, which is more than any real cost.
+const unused_cost: u8 = 255
+
+// The two bytes before the one that's scored, with the earlier one in the high half.
+pub type Context = u16
+
+pub const word_start: Context = 0x2020
+
+pub inline fn advance(context: Context, byte: u8) -> Context { (context <<% 8) | u16(byte) }
+
+// Each context that a sample has gets a block of rows, and each byte that a sample has gets a place
+// in every block. The rest share, so the tables stay small without two runs ever colliding.
+pub type Tables { blocks: Box<[u32; 0x1_0000]>, places: [u8; 256], rows: List<Row> }
+
+pub inline fn Tables.costs(self, context: Context, byte: u8) -> read Row {
+  @rows[Int(@blocks[context]) + @places[byte]]
+}
+
+// How often each byte came next, in some context.
+type Followers { counts: Map<u8, F64> = Map(), total: F64 = 0.0 }
+
+// What one language's samples have, after two bytes, after one, and anywhere.
+pub type Counts {
+  after_two: Map<Context, Followers> = Map(),
+  after_one: Map<u8, Followers> = Map(),
+  anywhere: Followers = Followers {},
+}
+
+pub fn Counts.is_empty(self) -> Bool { @anywhere.counts.is_empty() }
+
+// Keyboards differ in whether an accent is a character of its own, so each way counts for half.
+pub fn Counts.learn(edit self, sample: Str) {
+  for spelling in [unicode.nfc(sample), unicode.nfd(sample)] {
+    var context = word_start
+    for c in (spelling + " ").chars {
+      match (characters.kind(c), context == word_start) {
+        (:letter, _) | (:mark, false) => for byte in characters.folded(c).bytes() {
+          @add(context, byte)
+          context = advance(context, byte)
+        }
+        (:space, false) => {
+          @add(context, ' ')
+          context = word_start
+        }
+        else => {}
+      }
+    }
+  }
+}
+
+fn Counts.add(edit self, context: Context, byte: u8) {
+  @after_two.get_or_insert(context, Followers {}).add(byte)
+  @after_one.get_or_insert(u8.wrap(context), Followers {}).add(byte)
+  @anywhere.add(byte)
+}
+
+fn Followers.add(edit self, byte: u8) {
+  @counts.get_or_insert(byte, 0.0) += 0.5
+  @total += 0.5
+}
+
+fn Followers.frequency(self, byte: u8) -> F64 { (@counts.get(byte) else 0.0) / @total }
+
+// Blends what was counted with an estimate from a shorter context. The more kinds of byte that were
+// seen here, the likelier another is (Witten-Bell smoothing).
+fn Followers.chance(self, byte: u8, estimate: F64) -> F64 {
+  doubt = doubt_per_kind * F64(@counts.size)
+  ((@counts.get(byte) else 0.0) + doubt * estimate) / (@total + doubt)
+}
+
+const doubt_per_kind = 2.0
+
+// The chance that's spread evenly over all bytes. Unknown text has much more of it than a language
+// does, which is what makes a foreign alphabet unknown.
+const language_floor = 1.0 / 256.0
+const unknown_floor = 1.0 / 16.0
+
+fn with_floor(chance: F64, floor: F64) -> F64 { chance * (1.0 - floor) + floor / 256.0 }
+
+fn cost_of(chance: F64) -> u8 {
+  // A run that's rarer than a byte can say gets the highest cost that there is.
+  u8((-chance.log2() * F64(units_per_bit)).round().to_int_clamped(0, unused_cost - 1))
+}
+
+// Unknown text is modeled as the samples' letters in any order. So a language only beats it on text
+// that's spelled as that language is.
+fn unknown_cost(languages: [Counts], byte: u8) -> u8 {
+  frequency = languages.sum(counts => counts.anywhere.frequency(byte)) / F64(languages.size)
+  cost_of(with_floor(frequency, unknown_floor))
+}
+
+pub fn build(languages: [Counts]) -> Tables {
+  require 1 <= languages.size <= max_languages
+
+  // No word has the byte 0, so it stands for every byte that the samples lack.
+  var alphabet: List<u8> = [0], places = [u8(0); 256]
+  for byte in languages.flat_map(counts => counts.anywhere.counts.keys()) {
+    if places[byte] == 0 {
+      places[byte] = u8(alphabet.size)
+      alphabet.push(byte)
+    }
+  }
+
+  // A context that no sample has is scored by its second byte alone.
+  var tables = Tables { blocks: Box.of([0; 0x1_0000]), places, rows: [] }
+  for second in alphabet { tables.add_block(languages, alphabet, advance(0, second)) }
+  for context in 0..0x1_0000 {
+    tables.blocks[context] = u32(alphabet.size * places[context & 0xff])
+  }
+
+  for context in Set.of(languages.flat_map(counts => counts.after_two.keys())) {
+    tables.blocks[context] = u32(tables.rows.size)
+    tables.add_block(languages, alphabet, context)
+  }
+
+  tables
+}
+
+fn Tables.add_block(edit self, languages: [Counts], alphabet: [u8], context: Context) {
+  for byte in alphabet {
+    var row = [unused_cost; lanes]
+    row[unknown_lane] = unknown_cost(languages, byte)
+    for i, counts in languages { row[i + 1] = cost_of(counts.chance(context, byte)) }
+    @rows.push(row)
+  }
+}
+
+fn Counts.chance(self, context: Context, byte: u8) -> F64 {
+  var chance = with_floor(@anywhere.frequency(byte), language_floor)
+  if @after_one.get(u8.wrap(context)) is some(seen) { chance = seen.chance(byte, chance) }
+  if @after_two.get(context) is some(seen) { chance = seen.chance(byte, chance) }
+  chance
+}

@@ -1,0 +1,50 @@
+fn learned(sample: Str) -> Counts {
+  var counts = Counts {}
+  counts.learn(sample)
+  counts
+}
+
+fn tables_of(samples: [Str]) -> Tables { build(samples.map(sample => learned(sample))) }
+
+fn Tables.run(self, run: [u8]) -> Row { @costs(u16(run[0]) * 256 + u16(run[1]), run[2]) }
+
+test "a run is cheapest in the language that has it" {
+  tables = tables_of(["abc abc abc", "cba cba cba"])
+  for (run, lane, other) in [("abc", 1, 2), ("  c", 2, 1), ("ba ", 2, 1)] {
+    row = tables.run(run)
+    expect row[lane] < row[unknown_lane] < row[other]
+  }
+}
+
+test "costs are those that were worked out by hand" {
+  // Each of a, b and the space is a third of the sample. After "a" and after " a", b was seen once
+  // and nothing else was, so its chance goes from 0.332 to 0.555 and then 0.703, or 0.51 bits. In
+  // unknown text it's 0.313, or 1.68 bits.
+  row = tables_of(["ab"]).run(" ab")
+  expect row[1] == 4 and row[unknown_lane] == 13
+  expect row[2..].all(cost => cost == unused_cost)
+}
+
+test "a byte that no sample has is cheapest as unknown" {
+  row = tables_of(["a", "abc abd bcd"]).run([each(0x20, 0x61, 0xd0), each(0x20, 0x61, 0xd0), 0xb6])
+  expect row[unknown_lane] < min(row[1], row[2])
+}
+
+test "case, digits, punctuation and the way that an accent is typed teach nothing" {
+  expect tables_of(["  Ṱa-KU, 42 ... \u{301}lo!"]).rows == tables_of(["t\u{32d}aku lo"]).rows
+  expect learned("123 ?! \u{301}").is_empty()
+}
+
+test "every run costs what the counts say, whether or not it has a row of its own" {
+  counts = learned("sawubona ṱhoho šala")
+  tables = build([counts])
+  bytes = "a ohzšж".bytes
+  for first in bytes {
+    for second in bytes {
+      context = advance(u16(first), second)
+      for byte in bytes {
+        expect tables.costs(context, byte)[1] == cost_of(counts.chance(context, byte))
+      }
+    }
+  }
+}
