@@ -47,6 +47,8 @@ pub type Counts {
   anywhere: Followers = Followers {},
 }
 
+pub fn Counts.new() -> Counts { Counts {} }
+
 pub fn Counts.is_empty(self) -> Bool { @anywhere.counts.is_empty() }
 
 // Keyboards differ in whether an accent is a character of its own, so each way counts for half.

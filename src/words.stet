@@ -1,0 +1,141 @@
+// Turns the bytes of a message, in chunks that may be cut anywhere, into scored words.
+import ./characters
+import ./tables { Context, Tables, advance, lanes, word_start }
+
+// A word that has this many bytes is cut at its next letter, so that text which has no spaces can
+// still change language.
+const long_word = 32
+
+// A word that can't be cut, such as a letter under a pile of accents, is scored no further than
+// this. That keeps its costs well within 16 bits.
+const max_scored = 128
+
+pub type Costs = [u16; lanes]
+
+// `start` is the offset of its first letter in the message.
+pub data Word { start: Int, letters: Int, costs: Costs }
+
+// The first bytes of a character, and their offset in the message.
+type Partial { bytes: [u8; 4] = [0; 4], size: Size = 0, start: Int = 0 }
+
+pub type Reader {
+  pub readonly size: Int = 0,  // The bytes of the message that have been read.
+  word: Word = Word { start: 0, letters: 0, costs: [0; lanes] },
+  scored: Int = 0,  // The bytes of `word` that have been scored. It's 0 between words.
+  context: Context = word_start,
+  last: Char = ' ',  // The last letter or mark of `word`.
+  partial: Partial = Partial {},
+}
+
+pub fn Reader.new() -> Reader { Reader {} }
+
+// Reads from `at` to the end of the next word. Returns none if the chunk runs out first.
+pub inline fn Reader.next(edit self, tables: Tables, chunk: [u8], edit at: Size) -> Word? {
+  while at < chunk.size {
+    if @scored < long_word and chunk[at].is_letter() {
+      @read_ascii_letters(tables, chunk, edit at)
+      if at == chunk.size { break }
+    }
+
+    byte = chunk[at]
+    at += 1
+    @size += 1
+    if byte == ' ' {
+      if @scored > 0 { return @end_word(tables) }
+    } else if @read_other(tables, byte) is some(word) {
+      return word
+    }
+  }
+
+  none
+}
+
+// Ends the message, and returns its last word if no space had ended that.
+pub fn Reader.finish(edit self, tables: Tables) -> Word? {
+  if @scored > 0 { @end_word(tables) } else { none }
+}
+
+// This is the hot loop. It does for a run of ASCII letters what `add` does for any letter.
+inline fn Reader.read_ascii_letters(edit self, tables: Tables, chunk: [u8], edit at: Size) {
+  from = at
+  end = min(chunk.size, from + long_word - @scored)
+  var costs = @word.costs, context = @context
+  while at < end {
+    byte = chunk[at] | 0x20
+    if byte < 'a' or byte > 'z' { break }
+    row = tables.costs(context, byte)
+    for k in 0..lanes { costs[k] +%= u16(row[k]) }  // It never wraps, because of max_scored.
+    context = advance(context, byte)
+    at += 1
+  }
+
+  if @scored == 0 { @word.start = @size }
+  @word.costs = costs
+  @word.letters += at - from
+  @scored += at - from
+  @size += at - from
+  @context = context
+  @last = Char(u8.wrap(context))
+}
+
+// Takes the byte that was just read, whatever it is.
+inline fn Reader.read_other(edit self, tables: Tables, byte: u8) -> Word? {
+  c = if byte < 0x80 { Char(byte) } else { try @partial.add(byte, @size - 1) }
+  match characters.kind(c) {
+    :skipped => none
+    :space => if @scored > 0 { @end_word(tables) } else { none }
+    :mark => {
+      if @scored > 0 { @add(tables, c) }
+      none
+    }
+    :letter => {
+      is_cut = @scored >= long_word and characters.can_cut_between(@last, c)
+      piece: Word? = if is_cut { @take_word() } else { none }
+      if @scored == 0 { @word.start = @size - c.utf8_size() }
+      @word.letters += 1
+      @add(tables, c)
+      piece
+    }
+  }
+}
+
+inline fn Reader.add(edit self, tables: Tables, c: Char) {
+  for byte in characters.folded(c).bytes() {
+    if @scored < max_scored { @score(tables, byte) }
+    @context = advance(@context, byte)
+  }
+
+  @last = c
+}
+
+inline fn Reader.score(edit self, tables: Tables, byte: u8) {
+  row = tables.costs(@context, byte)
+  for k in 0..lanes { @word.costs[k] +%= u16(row[k]) }  // It never wraps, because of max_scored.
+  @scored += 1
+}
+
+inline fn Reader.end_word(edit self, tables: Tables) -> Word {
+  @score(tables, ' ')
+  @context = word_start
+  @take_word()
+}
+
+inline fn Reader.take_word(edit self) -> Word {
+  @scored = 0
+  replace(edit @word, Word { start: 0, letters: 0, costs: [0; lanes] })
+}
+
+// Takes a byte outside ASCII, and returns the character that it completes. Bytes that aren't valid
+// UTF-8 never complete one, and so are skipped as punctuation is.
+fn Partial.add(edit self, byte: u8, offset: Int) -> Char? {
+  if byte >= 0xc0 {
+    self = Partial { bytes: [byte, 0, 0, 0], size: 1, start: offset }
+    return none
+  }
+
+  if @size == 4 or @start + @size != offset { return none }
+  @bytes[@size] = byte
+  @size += 1
+  (c, size) = try @bytes[..@size].decode_char(0)
+  if size == @size { c } else { none }
+}
