@@ -1,0 +1,66 @@
+import ./made_up
+
+const languages: List<made_up.Language> = made_up.languages()
+
+fn train(sampled: [made_up.Language]) -> Model {
+  Model.train(sampled.map(language => Sample {
+    language: language.name,
+    text: language.text(600, 0),
+  })) catch e {
+    panic("{e}")
+  }
+}
+
+fn Model.pieces(self, text: Str) -> List<(Text, Text)> {
+  @label(text).spans.map(span => (copy @name(span.label), copy text[span.start..span.end]))
+}
+
+fn one(language: Str, text: Str) -> Sample { Sample { language, text } }
+
+test "each of eleven languages is found where it begins" {
+  parts = languages.map(language => (language.name, language.text(8, 1) + ". "))
+  expect train(languages).pieces(parts.map(part => part.1).join("")) == parts
+}
+
+test "an empty message has no spans, and one with no letters is unknown" {
+  model = train(languages[..2])
+  expect model.pieces("") == []
+  expect model.pieces("082 555-0100 !?") == [("unknown", "082 555-0100 !?")]
+}
+
+test "a span is returned as soon as the delay has passed" {
+  first = languages[0].text(5, 1) + " "
+  var conversation = Conversation.new(train(languages[..2]))
+  expect conversation.push(first + languages[1].text(delay + 1, 1)) == []
+  expect conversation.push(" ").map(span => (span.start, span.end)) == [(0, first.size)]
+}
+
+test "a message owes nothing to the one before, even half a character" {
+  model = train(languages[..2])
+  var conversation = Conversation.new(model)
+  _ = conversation.push(concat([languages[0].text(20, 1), [0xc5]]))
+  _ = conversation.finish()
+  next = concat([[0xa1], languages[1].text(3, 1)])
+  expect conversation.push(next) == []
+  expect conversation.finish() == model.label(next)
+}
+
+test "a higher penalty passes over a short phrase" {
+  model = train(languages[..2])
+  text = "{languages[0].text(20, 1)} {languages[1].text(3, 1)} {languages[0].text(20, 2)}"
+  expect model.label(text).spans.size == 3
+  expect model.label(text, switch_penalty: 1000).spans.size == 1
+}
+
+test "samples that name the same language are learned together" {
+  model = Model.train([one("A", "aba aba"), one("B", "kik kik"), one("A", "ono ono")])
+  expect model.languages == ["A", "B"]
+  expect model.pieces("aba aba ono ono ono") == [("A", "aba aba ono ono ono")]
+}
+
+test "samples that can't make a model are refused" {
+  expect Model.train([]) fails :no_samples
+  expect Model.train([one("A", "aba"), one("B", "1, 2")]) fails :no_letters("B")
+  expect Model.train([one("unknown", "aba")]) fails :reserved_name
+  expect Model.train(List.filled_by(12, i => one("{i}", "aba"))) fails :too_many_languages
+}

@@ -1,0 +1,62 @@
+// The state of one message: its words go from the reader, through the search, into spans.
+import ./search { Age, Search, SwitchPenalty, delay }
+import ./spans { Label, OpenSpan, Span }
+import ./tables { Lane, Tables, unknown_lane }
+import ./words { Reader, Word }
+
+const window = delay + 1
+
+// A word that's waiting for its label.
+type Waiting { start: Int, letters: Int }
+
+pub type Message {
+  reader: Reader,
+  search: Search,
+  words: Int,                  // How many the search has been given.
+  waiting: [Waiting; window],  // Word i is at i % window.
+  open: OpenSpan,
+}
+
+pub fn Message.new(penalty: SwitchPenalty) -> Message {
+  Message {
+    reader: Reader.new(),
+    search: Search.new(penalty),
+    words: 0,
+    waiting: [Waiting { start: 0, letters: 0 }; window],
+    open: OpenSpan.new(),
+  }
+}
+
+// Returns the spans that end because of this chunk.
+pub simd fn Message.push(edit self, tables: Tables, chunk: [u8]) -> List<Span> {
+  var ended = List<Span>(), at: Size = 0
+  while @reader.next(tables, chunk, edit at) is some(word) { @add(word, edit ended) }
+  ended
+}
+
+// Returns the rest of the spans. The Message is of no more use afterward.
+pub simd fn Message.finish(edit self, tables: Tables) -> List<Span> {
+  var ended = List<Span>()
+  if @reader.finish(tables) is some(word) { @add(word, edit ended) }
+  for age in reverse 0..min(@words, delay) { @decide(age, edit ended) }
+  if @reader.size > 0 { ended.push(@open.up_to(@reader.size)) }
+  ended
+}
+
+inline fn Message.add(edit self, word: Word, edit ended: List<Span>) {
+  @search.step(word.costs)
+  @waiting[@words % window] = Waiting { start: word.start, letters: word.letters }
+  @words += 1
+  if @words > delay { @decide(delay, edit ended) }
+}
+
+inline fn Message.decide(edit self, age: Age, edit ended: List<Span>) {
+  word = @waiting[(@words - 1 - age) % window]
+  if @open.add(word.start, word.letters, label_of(@search.label(age))) is some(span) {
+    ended.push(span)
+  }
+}
+
+fn label_of(lane: Lane) -> Label {
+  if lane == unknown_lane { :unknown } else { :language(lane - 1) }
+}
