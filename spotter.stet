@@ -7,11 +7,13 @@ pub module
 
 import ./src/message { Message }
 import ./src/search
+import ./src/shares { Tally }
 import ./src/spans
 import ./src/tables { Counts, Tables }
 
 pub type Label = spans.Label
 pub type Span = spans.Span
+pub type Share = shares.Share
 
 // How many bits of evidence it takes to switch language, from 10 to 1,000. A higher penalty gives
 // fewer false switches, and misses more short phrases.
@@ -73,16 +75,27 @@ pub fn Model.name(self, label: Label) -> Str {
 }
 
 // One person's messages, one after another. Its size is fixed.
-pub type Conversation { tables: Frozen<Tables>, switch_penalty: SwitchPenalty, message: Message }
+pub type Conversation {
+  tables: Frozen<Tables>,
+  switch_penalty: SwitchPenalty,
+  message: Message,
+  finished: Tally,  // The letters of the messages that have ended.
+}
 
-// What's known of a message once it has ended.
-pub data Report { spans: List<Span> }
+// What's known of a message once it has ended. `spans` has those that no `push` returned, and
+// `shares` is of the whole message, with the largest first.
+pub data Report { spans: List<Span>, shares: List<Share> }
 
 pub fn Conversation.new(
   model: Model,
   switch_penalty: SwitchPenalty = default_switch_penalty,
 ) -> Conversation {
-  Conversation { tables: model.tables, switch_penalty, message: Message.new(switch_penalty) }
+  Conversation {
+    tables: model.tables,
+    switch_penalty,
+    message: Message.new(switch_penalty),
+    finished: Tally.new(),
+  }
 }
 
 // Takes the next bytes of the message, which may stop inside a character. Returns the spans that
@@ -94,9 +107,14 @@ pub fn Conversation.push(edit self, chunk: [u8]) -> List<Span> {
 // Ends the message, and returns the rest of its spans. The next `push` begins another at offset 0.
 pub fn Conversation.finish(edit self) -> Report {
   rest = @message.finish(@tables.value)
+  report = Report { spans: rest, shares: @message.tally.shares() }
+  @finished.add_all(@message.tally)
   @message = Message.new(@switch_penalty)
-  Report { spans: rest }
+  report
 }
+
+// The shares of all the messages that have been finished, with the largest first.
+pub fn Conversation.shares(self) -> List<Share> { @finished.shares() }
 
 // Labels a whole message, and returns all of its spans.
 pub fn Model.label(
@@ -107,5 +125,5 @@ pub fn Model.label(
   var conversation = Conversation.new(self, switch_penalty)
   first = conversation.push(text)
   report = conversation.finish()
-  Report { spans: first + report.spans }
+  Report { spans: first + report.spans, shares: report.shares }
 }

@@ -45,6 +45,21 @@ test "a message owes nothing to the one before, even half a character" {
   expect conversation.finish() == model.label(next)
 }
 
+test "a message has its own shares, and a conversation adds them up" {
+  var conversation = Conversation.new(Model.train([one("A", "abab abab"), one("B", "kiki kiki")]))
+  _ = conversation.push("abab abab abab 0800 123 456 kiki kiki kiki kiki kiki")
+  expect conversation.shares() == []
+  expect conversation.finish().shares == [
+    Share { label: :language(1), letters: 20, percent: 63 },
+    Share { label: :language(0), letters: 12, percent: 37 },
+  ]
+
+  _ = conversation.push("abab ".repeat(17))
+  expect conversation.finish().shares == [Share { label: :language(0), letters: 68, percent: 100 }]
+  expect conversation.shares().map(share => (share.label, share.percent))
+    == [(:language(0), 80), (:language(1), 20)]
+}
+
 test "a higher penalty passes over a short phrase" {
   model = train(languages[..2])
   text = "{languages[0].text(20, 1)} {languages[1].text(3, 1)} {languages[0].text(20, 2)}"

@@ -1,5 +1,6 @@
 // The state of one message: its words go from the reader, through the search, into spans.
 import ./search { Age, Search, SwitchPenalty, delay }
+import ./shares { Tally }
 import ./spans { Label, OpenSpan, Span }
 import ./tables { Lane, Tables, unknown_lane }
 import ./words { Reader, Word }
@@ -15,6 +16,7 @@ pub type Message {
   words: Int,                  // How many the search has been given.
   waiting: [Waiting; window],  // Word i is at i % window.
   open: OpenSpan,
+  pub readonly tally: Tally,  // The letters of the spans that have ended.
 }
 
 pub fn Message.new(penalty: SwitchPenalty) -> Message {
@@ -24,6 +26,7 @@ pub fn Message.new(penalty: SwitchPenalty) -> Message {
     words: 0,
     waiting: [Waiting { start: 0, letters: 0 }; window],
     open: OpenSpan.new(),
+    tally: Tally.new(),
   }
 }
 
@@ -39,7 +42,7 @@ pub simd fn Message.finish(edit self, tables: Tables) -> List<Span> {
   var ended = List<Span>()
   if @reader.finish(tables) is some(word) { @add(word, edit ended) }
   for age in reverse 0..min(@words, delay) { @decide(age, edit ended) }
-  if @reader.size > 0 { ended.push(@open.up_to(@reader.size)) }
+  if @reader.size > 0 { @end_span(@open.up_to(@reader.size), edit ended) }
   ended
 }
 
@@ -53,8 +56,13 @@ inline fn Message.add(edit self, word: Word, edit ended: List<Span>) {
 inline fn Message.decide(edit self, age: Age, edit ended: List<Span>) {
   word = @waiting[(@words - 1 - age) % window]
   if @open.add(word.start, word.letters, label_of(@search.label(age))) is some(span) {
-    ended.push(span)
+    @end_span(span, edit ended)
   }
+}
+
+fn Message.end_span(edit self, span: Span, edit ended: List<Span>) {
+  @tally.add(span)
+  ended.push(span)
 }
 
 fn label_of(lane: Lane) -> Label {

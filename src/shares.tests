@@ -1,0 +1,33 @@
+import arrays
+
+fn percents(letters: [Int]) -> List<(Label, Int)> {
+  var tally = Tally.new()
+  for i, count in letters {
+    label: Label = if i == 0 { :unknown } else { :language(i - 1) }
+    tally.add(Span { start: 0, end: count, label, letters: count })
+  }
+
+  tally.shares().map(share => (share.label, share.percent))
+}
+
+test "the largest share comes first, and ties go by the model's order with unknown last" {
+  expect percents([]) == []
+  expect percents([1, 0, 2]) == [(:language(1), 67), (:unknown, 33)]
+  expect percents([5, 5, 5]) == [(:language(0), 34), (:language(1), 33), (:unknown, 33)]
+}
+
+test "a tiny share is still listed" {
+  expect percents([0, 1, 1_000_000_000_000]) == [(:language(1), 100), (:language(0), 0)]
+}
+
+test "percentages make 100, and each is within a point" (
+  unknown: u8,
+  letters: [u16; max_languages],
+) {
+  shares = Tally { unknown, languages: arrays.map(letters, count => Int(count)) }.shares()
+  total = shares.sum(share => share.letters)
+  expect total == Int(unknown) + letters.sum(count => Int(count))
+  expect shares.sum(share => share.percent) == if total == 0 { 0 } else { 100 }
+  expect shares.all(share => (share.percent * total - 100 * share.letters).abs() < total)
+  expect shares.map(share => -share.percent).is_sorted()
+}
