@@ -98,18 +98,26 @@ const doubt_per_kind = 2.0
 const language_floor = 1.0 / 256.0
 const unknown_floor = 1.0 / 16.0
 
+// A language has to beat unknown text by about an eighth of a bit for each byte. Without this, a
+// long text in an unsampled language would slowly gather evidence for whichever one it's most like.
+const unknown_advantage = 1.1
+
 fn with_floor(chance: F64, floor: F64) -> F64 { chance * (1.0 - floor) + floor / 256.0 }
 
 fn cost_of(chance: F64) -> u8 {
-  // A run that's rarer than a byte can say gets the highest cost that there is.
+  // Costs are meant to stop at what a byte can hold, which is a chance of about 1 in 4 billion.
   u8((-chance.log2() * F64(units_per_bit)).round().to_int_clamped(0, unused_cost - 1))
 }
 
-// Unknown text is modeled as the samples' letters in any order. So a language only beats it on text
-// that's spelled as that language is.
-fn unknown_cost(languages: [Counts], byte: u8) -> u8 {
-  frequency = languages.sum(counts => counts.anywhere.frequency(byte)) / F64(languages.size)
-  cost_of(with_floor(frequency, unknown_floor))
+// Unknown text is modeled as a blur of all the languages: partly their letters in any order, and
+// partly their pairs. So a language only wins on text that has its own spelling, and not just a
+// family likeness. One language alone has no family, and its pairs would count against it.
+fn unknown_cost(languages: [Counts], context: Context, byte: u8) -> u8 {
+  count = F64(languages.size)
+  alone = languages.sum(counts => counts.anywhere.frequency(byte)) / count
+  paired = languages.sum(counts => counts.chance_in_pair(context, byte)) / count
+  weight = 0.5 * (count - 1.0) / count
+  cost_of(with_floor(alone * (1.0 - weight) + paired * weight, unknown_floor) * unknown_advantage)
 }
 
 pub fn build(languages: [Counts]) -> Tables {
@@ -142,15 +150,23 @@ pub fn build(languages: [Counts]) -> Tables {
 fn Tables.add_block(edit self, languages: [Counts], alphabet: [u8], context: Context) {
   for byte in alphabet {
     var row = [unused_cost; lanes]
-    row[unknown_lane] = unknown_cost(languages, byte)
+    row[unknown_lane] = unknown_cost(languages, context, byte)
     for i, counts in languages { row[i + 1] = cost_of(counts.chance(context, byte)) }
     @rows.push(row)
   }
 }
 
 fn Counts.chance(self, context: Context, byte: u8) -> F64 {
-  var chance = with_floor(@anywhere.frequency(byte), language_floor)
-  if @after_one.get(u8.wrap(context)) is some(seen) { chance = seen.chance(byte, chance) }
-  if @after_two.get(context) is some(seen) { chance = seen.chance(byte, chance) }
-  chance
+  estimate = @chance_in_pair(context, byte)
+  if @after_two.get(context) is some(seen) { seen.chance(byte, estimate) } else { estimate }
+}
+
+// Looks only at the second byte of the context.
+fn Counts.chance_in_pair(self, context: Context, byte: u8) -> F64 {
+  estimate = with_floor(@anywhere.frequency(byte), language_floor)
+  if @after_one.get(u8.wrap(context)) is some(seen) {
+    seen.chance(byte, estimate)
+  } else {
+    estimate
+  }
 }

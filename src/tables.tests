@@ -19,9 +19,9 @@ test "a run is cheapest in the language that has it" {
 test "costs are those that were worked out by hand" {
   // Each of a, b and the space is a third of the sample. After "a" and after " a", b was seen once
   // and nothing else was, so its chance goes from 0.332 to 0.555 and then 0.703, or 0.51 bits. In
-  // unknown text it's 0.313, or 1.68 bits.
+  // unknown text it's 0.313, or 1.68 bits, less its advantage of 0.14.
   row = tables_of(["ab"]).run(" ab")
-  expect row[1] == 4 and row[unknown_lane] == 13
+  expect row[1] == 4 and row[unknown_lane] == 12
   expect row[2..].all(cost => cost == unused_cost)
 }
 

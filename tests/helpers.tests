@@ -1,0 +1,89 @@
+// Models and messages for the tests of the whole package.
+import random
+import ../made_up
+import ../spotter { Conversation, Model, Report, Sample, Span }
+
+pub const languages: List<made_up.Language> = made_up.languages()
+
+pub fn samples(count: Size) -> List<Sample> {
+  languages[..count].map(each => Sample { language: each.name, text: each.text(300, 0) })
+}
+
+pub fn model_of(count: Size) -> Model {
+  Model.train(samples(count)) catch e { panic("{e}") }
+}
+
+// Characters of every kind and size, and sequences that a reader sees as one character.
+const oddities: List<Text> = [
+  "7",
+  ",",
+  "-",
+  "'",
+  "…",
+  "٣",
+  "\n",
+  "\t",
+  "\u{a0}",
+  "\u{3000}",
+  "\u{0}",
+  "@",
+  "[",
+  "`",
+  "\{",
+  "Z",
+  "Š",
+  "\u{212a}",
+  "t\u{32d}",
+  "\u{301}",
+  "ж",
+  "語",
+  "𐐀",
+  "😀",
+  "👩\u{200d}⚕\u{fe0f}",
+  "🇿🇦",
+  "1\u{fe0f}\u{20e3}",
+  "क्ष",
+  "\u{1100}\u{1161}\u{11a8}",
+  "\u{200d}",
+]
+
+// Phrases in the first `count` languages, with oddities among them and some run together.
+pub fn messy_text(count: Size, seed: Int) -> Text {
+  var rng = random.new(seed), text = ""
+  for _ in 0..rng.below(16) {
+    phrase = languages[rng.below(count)].text(1 + rng.below(9), rng.below(1_000_000))
+    oddity = oddities[rng.below(oddities.size)]
+    match rng.below(8) {
+      0 => text.add(oddity)
+      1 => text.add(oddity.repeat(rng.below(80)))
+      2 => text.add(phrase.replace(" ", oddity))
+      3 => text.add(phrase.upper_ascii() + oddity)
+      else => text.add(phrase + " ")
+    }
+  }
+
+  text
+}
+
+// The same, with some of its bytes overwritten.
+pub fn damaged_text(count: Size, seed: Int) -> List<u8> {
+  var rng = random.stream(seed, 1), bytes = messy_text(count, seed).into_bytes()
+  for edit byte in bytes {
+    if rng.below(30) == 0 { byte = u8(rng.below(256)) }
+  }
+
+  bytes
+}
+
+// Sends a message in chunks of random sizes, some of them empty, and gathers all of its spans.
+pub fn send_in_chunks(edit conversation: Conversation, message: [u8], seed: Int) -> Report {
+  var rng = random.stream(seed, 2), spans = List<Span>(), at = 0
+  while at < message.size {
+    end = min(at + rng.below(1 + (1 << rng.below(9))), message.size)
+    spans.append(conversation.push(message[at..end]))
+    at = end
+  }
+
+  report = conversation.finish()
+  Report { spans: spans + report.spans, shares: report.shares }
+}

@@ -1,0 +1,138 @@
+// The rules in NOTES.md, tried through the package's public calls.
+import random
+import unicode
+import ../made_up
+import ../spotter { Conversation, Label, Model, Sample }
+import ./helpers { damaged_text, languages, messy_text, model_of, samples, send_in_chunks }
+
+// Training takes longer than labeling, so each test labels several messages with one model.
+fn seeds(seed: u32) -> List<Int> { List.filled_by(12, i => Int(seed) * 12 + i) }
+
+test "spans cover any bytes exactly, and neighbors differ" (seed: u32, noise: [u8]) {
+  model = model_of(3)
+  for message in seeds(seed).map(each => damaged_text(4, each)) + [copy noise] {
+    var covered = 0, before: Label? = none
+    for span in model.label(message).spans {
+      expect span.start == covered and span.end > span.start and span.label != before
+      (covered, before) = (span.end, span.label)
+    }
+
+    expect covered == message.size
+  }
+}
+
+test "no span begins inside what a reader sees as one character" (seed: u32, noise: Text) {
+  model = model_of(3)
+  for text in seeds(seed).map(each => messy_text(4, each)) + [noise] {
+    expect model.label(text).spans
+      .all(span => unicode.grapheme_start(text, span.start) == span.start)
+  }
+}
+
+fn label_of_each_letter(model: Model, text: Str) -> List<Label> {
+  model.label(text).spans.flat_map(span => {
+    List.filled(text[span.start..span.end].char_list().count(c => unicode.is_letter(c)), span.label)
+  })
+}
+
+test "digits and punctuation change no letter's label, wherever they're put" (seed: u32) {
+  model = model_of(3)
+  fillers = ["0", "0800567567", ".", "?!", "'", "-", "(", "“", "…", "٣", "。"]
+  var rng = random.new(seed)
+  for text in seeds(seed).map(each => messy_text(4, each)) {
+    var sprinkled = ""
+    for c in text.chars {
+      if rng.below(4) == 0 { sprinkled.add(fillers[rng.below(fillers.size)]) }
+      sprinkled.push_char(c)
+      if c == ' ' and rng.below(4) == 0 { sprinkled.add("12:30 -- ".repeat(rng.below(20))) }
+    }
+
+    expect label_of_each_letter(model, sprinkled) == label_of_each_letter(model, text)
+    expect model.label(sprinkled).spans.size
+      == max(model.label(text).spans.size, min(sprinkled.size, 1))
+  }
+}
+
+test "chunks and earlier messages make no difference" (seed: u32) {
+  model = model_of(3)
+  var conversation = Conversation.new(model)
+  for each in seeds(seed) {
+    message = damaged_text(4, each)
+    expect send_in_chunks(edit conversation, message, each) == model.label(message)
+  }
+}
+
+test "the shares are those of the letters in the spans" (seed: u32) {
+  model = model_of(3)
+  for text in seeds(seed).map(each => messy_text(4, each)) {
+    labels = label_of_each_letter(model, text)
+    shares = model.label(text).shares
+    expect Set.of(shares.map(share => share.label)) == Set.of(labels)
+    expect shares.all(share => share.letters == labels.count(label => label == share.label))
+    expect shares.sum(share => share.percent) == if labels.is_empty() { 0 } else { 100 }
+  }
+}
+
+fn is_unknown(model: Model, text: Str) -> Bool {
+  model.label(text).spans.map(span => span.label) == [:unknown]
+}
+
+test "a lone letter, a foreign alphabet and a mashed keyboard are unknown" {
+  model = model_of(each(1, 11))
+  for letter in "abcdefghijklmnopqrstuvwxyz".chars { expect is_unknown(model, "{letter}") }
+  expect is_unknown(model, "Мне нужна помощь, пожалуйста. ".repeat(10))
+  expect is_unknown(model, "助けてください".repeat(20))
+  expect is_unknown(model, "sdfgh qwrtp zxcvb lkjhg ".repeat(10))
+}
+
+test "a language that wasn't sampled is nearly all unknown" {
+  model = model_of(11)
+  var unknown = 0
+  for seed in 100..120 {
+    shares = model.label(made_up.invent("Other", seed).text(100, 1)).shares
+    unknown += shares.sum(share => if share.label is :unknown { share.percent } else { 0 })
+  }
+
+  expect unknown / 20 >= 90
+}
+
+test "text that fits two languages alike is unknown" {
+  twins = samples(2) + [Sample { ..samples(1)[0], language: "Twin" }]
+  model = Model.train(twins)
+  expect is_unknown(model, languages[0].text(40, 1))
+  mixed = "{languages[0].text(5, 1)} {languages[1].text(5, 1)}"
+  expect model.label(mixed).spans.map(span => span.label) == [:unknown, :language(1)]
+}
+
+test "in phrases of four to twelve words, at least 98 letters in 100 get their own language" {
+  model = model_of(11)
+  var rng = random.new(1), text = "", expected = List<Label>()
+  for seed in 1..=300 {
+    language = rng.below(11)
+    phrase = languages[language].text(rng.between(4, 12), seed)
+    text.add(phrase + " ")
+    expected.append(List.filled(phrase.replace(" ", "").char_count(), Label.language(language)))
+  }
+
+  var right = 0
+  for i, label in label_of_each_letter(model, text) { right += Int(label == expected[i]) }
+  expect right * 100 >= expected.size * 98
+}
+
+test "conversations that share a model don't disturb each other" {
+  model = model_of(3)
+  texts = [0, 1].map(i => languages[i].text(30, 1) + " " + languages[2].text(30, i + 1))
+  var conversations = texts.map(_ => Conversation.new(model))
+  var ended = texts.map(_ => List<spotter.Span>())
+  for at in 0..max(texts[0].size, texts[1].size) {
+    for i, text in texts {
+      if at < text.size {
+        ended[i].append(conversations[i].push(text.bytes[at..at + 1]))
+      }
+    }
+  }
+
+  for i, text in texts {
+    expect ended[i] + conversations[i].finish().spans == model.label(text).spans
+  }
+}
