@@ -6,6 +6,7 @@ pub type Kind =
   | letter
   | mark  // An accent or the like. It counts inside a word, but can't begin one.
   | space
+  | prefix   // A sign that's skipped, but joins the character after it.
   | skipped  // Digits, punctuation, symbols and invisible characters, which say nothing.
 
 pub fn kind(c: Char) -> Kind {
@@ -14,12 +15,12 @@ pub fn kind(c: Char) -> Kind {
     ' ' | '\t'..='\r' => :space
     '\u{0}'..='\u{7f}' => :skipped
 
-    // Unicode's categories mislead for the next three rows, and would let a span split what a
+    // Unicode's categories aren't enough for the next three rows, and would let a span split what a
     // reader sees as one character. These letters attach to the character before them.
     '\u{e33}' | '\u{eb3}' | '\u{ff9e}' | '\u{ff9f}' => :mark
-    // These signs attach to the character after them, so a word has to begin at the sign.
+    // These are signs for numbers and abbreviations, most of them Arabic.
     '\u{600}'..='\u{605}' | '\u{6dd}' | '\u{70f}' | '\u{890}' | '\u{891}' | '\u{8e2}' | '\u{110bd}'
-      | '\u{110cd}' => :letter
+      | '\u{110cd}' => :prefix
     // This letter is an emoji, which can be joined to another.
     '\u{2139}' => :skipped
 

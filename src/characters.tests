@@ -34,7 +34,7 @@ test "in all of the first two planes, no word can begin inside a character" {
     if kind(c) is :letter {
       expect starts_anew(c)
     } else {
-      expect unicode.grapheme_count("{c}a") == 2
+      expect unicode.grapheme_count("{c}a") == if kind(c) is :prefix { 1 } else { 2 }
     }
 
     if unicode.is_digit(c) or unicode.is_punctuation_or_symbol(c) { expect kind(c) == :skipped }

@@ -42,3 +42,28 @@ test "later evidence settles a tie, as far back as the delay" {
   words = List.filled(20, favoring([4, 11], 50)) + [favoring([11], 5)]
   expect labels_of(words) == List.filled(20 - delay, 0) + List.filled(delay + 1, 11)
 }
+
+type Bits = u8 where it <= 40
+
+// Tries every way to label five words with unknown and two languages.
+test "a labeling that's clearly the cheapest is the one that's found" (bits: [[Bits; 3]; 5]) {
+  var ranked = List<(Int, List<Int>)>()
+  for number in 0..3.pow(5) {
+    labeling = List.filled_by(5, i => number / 3.pow(i) % 3)
+    var total = if labeling[0] == 0 { 0 } else { 6 }
+    for i, lane in labeling {
+      total += Int(bits[i][lane]) + if i > 0 and lane != labeling[i - 1] { 14 } else { 0 }
+    }
+
+    ranked.push((total, labeling))
+  }
+
+  ranked.sort()
+  words = bits.map(word => {
+    var costs = [u16(1000); lanes]
+    for lane, cost in word { costs[lane] = u16(cost) * units_per_bit }
+    costs
+  })
+
+  if ranked[1].0 > ranked[0].0 + 2 { expect labels_of(words) == ranked[0].1 }
+}

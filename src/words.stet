@@ -25,6 +25,8 @@ pub type Reader {
   context: Context = word_start,
   last: Char = ' ',  // The last letter or mark of `word`.
   partial: Partial = Partial {},
+  prefix_start: Int = 0,  // Where the last run of prefix signs was.
+  prefix_end: Int = 0,
 }
 
 pub fn Reader.new() -> Reader { Reader {} }
@@ -69,7 +71,7 @@ inline fn Reader.read_ascii_letters(edit self, tables: Tables, chunk: [u8], edit
     at += 1
   }
 
-  if @scored == 0 { @word.start = @size }
+  if @scored == 0 { @word.start = @character_start(@size) }
   @word.costs = costs
   @word.letters += at - from
   @scored += at - from
@@ -83,6 +85,10 @@ inline fn Reader.read_other(edit self, tables: Tables, byte: u8) -> Word? {
   c = if byte < 0x80 { Char(byte) } else { try @partial.add(byte, @size - 1) }
   match characters.kind(c) {
     :skipped => none
+    :prefix => {
+      (@prefix_start, @prefix_end) = (@character_start(@size - c.utf8_size()), @size)
+      none
+    }
     :space => if @scored > 0 { @end_word(tables) } else { none }
     :mark => {
       if @scored > 0 { @add(tables, c) }
@@ -91,7 +97,7 @@ inline fn Reader.read_other(edit self, tables: Tables, byte: u8) -> Word? {
     :letter => {
       is_cut = @scored >= long_word and characters.can_cut_between(@last, c)
       piece: Word? = if is_cut { @take_word() } else { none }
-      if @scored == 0 { @word.start = @size - c.utf8_size() }
+      if @scored == 0 { @word.start = @character_start(@size - c.utf8_size()) }
       @word.letters += 1
       @add(tables, c)
       piece
@@ -99,9 +105,14 @@ inline fn Reader.read_other(edit self, tables: Tables, byte: u8) -> Word? {
   }
 }
 
+// Moves an offset back over any prefix signs, since a reader sees them as part of what follows.
+inline fn Reader.character_start(self, offset: Int) -> Int {
+  if offset == @prefix_end { @prefix_start } else { offset }
+}
+
 inline fn Reader.add(edit self, tables: Tables, c: Char) {
   for byte in characters.folded(c).bytes() {
-    if @scored < max_scored { @score(tables, byte) }
+    @score(tables, byte)
     @context = advance(@context, byte)
   }
 
@@ -109,6 +120,7 @@ inline fn Reader.add(edit self, tables: Tables, c: Char) {
 }
 
 inline fn Reader.score(edit self, tables: Tables, byte: u8) {
+  if @scored >= max_scored { return }
   row = tables.costs(@context, byte)
   for k in 0..lanes { @word.costs[k] +%= u16(row[k]) }  // It never wraps, because of max_scored.
   @scored += 1

@@ -31,6 +31,10 @@ test "bytes that aren't UTF-8 are skipped" {
     == [(2, 1), (6, 1)]
 }
 
+test "an Arabic number sign is no letter, but stays with a letter that follows it" {
+  expect outline("\u{600}12 \u{600}\u{600}ab \u{600}ṱ") == [(5, 2), (12, 1)]
+}
+
 test "a long word is cut before a letter" {
   expect outline("a".repeat(70)) == [(0, 32), (32, 32), (64, 6)]
   expect outline("a".repeat(32) + "\u{301}bc") == [(0, 33), (35, 1)]
@@ -49,5 +53,5 @@ test "a word's costs are those of its runs of three" {
 
 test "a pile of accents can't overflow a word's costs" {
   [word] = read_words(small_tables(), "a" + "\u{301}".repeat(5000)) else panic("there's one word")
-  expect word.costs[lanes - 1] == 255 * (max_scored + 1)
+  expect word.costs[lanes - 1] == 255 * max_scored
 }

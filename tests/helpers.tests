@@ -14,38 +14,10 @@ pub fn model_of(count: Size) -> Model {
 }
 
 // Characters of every kind and size, and sequences that a reader sees as one character.
-const oddities: List<Text> = [
-  "7",
-  ",",
-  "-",
-  "'",
-  "…",
-  "٣",
-  "\n",
-  "\t",
-  "\u{a0}",
-  "\u{3000}",
-  "\u{0}",
-  "@",
-  "[",
-  "`",
-  "\{",
-  "Z",
-  "Š",
-  "\u{212a}",
-  "t\u{32d}",
-  "\u{301}",
-  "ж",
-  "語",
-  "𐐀",
-  "😀",
-  "👩\u{200d}⚕\u{fe0f}",
-  "🇿🇦",
-  "1\u{fe0f}\u{20e3}",
-  "क्ष",
-  "\u{1100}\u{1161}\u{11a8}",
-  "\u{200d}",
-]
+const oddities: List<Text> = singles.char_list().map(c => "{c}") + sequences + emoji
+const singles = "7,-'…٣\u{600}@[`\{\u{0}\n\t\u{a0}\u{3000}ZŠ\u{212a}ж語𐐀\u{301}\u{200d}"
+const sequences: List<Text> = ["t\u{32d}", "क्ष", "\u{1100}\u{1161}\u{11a8}"]
+const emoji: List<Text> = ["😀", "👩\u{200d}⚕\u{fe0f}", "🇿🇦", "1\u{fe0f}\u{20e3}"]
 
 // Phrases in the first `count` languages, with oddities among them and some run together.
 pub fn messy_text(count: Size, seed: Int) -> Text {
