@@ -8,7 +8,7 @@ pub module
 import ./src/message { Message }
 import ./src/search
 import ./src/shares { Tally }
-import ./src/spans
+import ./src/spans { covers }
 import ./src/tables { Counts, Tables }
 
 pub type Label = spans.Label
@@ -86,10 +86,16 @@ pub type Conversation {
 // `shares` is of the whole message, with the largest first.
 pub data Report { spans: List<Span>, shares: List<Share> }
 
+// For claims: the bytes of the current message so far, and how many are in spans already returned.
+pub spec fn Conversation.received(self) -> Int { @message.size() }
+pub spec fn Conversation.covered(self) -> Int { @message.covered() }
+
 pub fn Conversation.new(
   model: Model,
   switch_penalty: SwitchPenalty = default_switch_penalty,
 ) -> Conversation {
+  claim result.received() == 0 and result.covered() == 0
+
   Conversation {
     tables: model.tables,
     switch_penalty,
@@ -101,11 +107,17 @@ pub fn Conversation.new(
 // Takes the next bytes of the message, which may stop inside a character. Returns the spans that
 // have now ended, which are final.
 pub fn Conversation.push(edit self, chunk: [u8]) -> List<Span> {
+  claim @received() == (old self).received() + chunk.size
+  claim covers(result, (old self).covered(), @covered())
+
   @message.push(@tables.value, chunk)
 }
 
 // Ends the message, and returns the rest of its spans. The next `push` begins another at offset 0.
 pub fn Conversation.finish(edit self) -> Report {
+  claim covers(result.spans, (old self).covered(), (old self).received())
+  claim @received() == 0 and @covered() == 0
+
   rest = @message.finish(@tables.value)
   report = Report { spans: rest, shares: @message.tally.shares() }
   @finished.add_all(@message.tally)
@@ -122,6 +134,8 @@ pub fn Model.label(
   text: [u8],
   switch_penalty: SwitchPenalty = default_switch_penalty,
 ) -> Report {
+  claim covers(result.spans, 0, text.size)
+
   var conversation = Conversation.new(self, switch_penalty)
   first = conversation.push(text)
   report = conversation.finish()

@@ -1,7 +1,7 @@
 // The state of one message: its words go from the reader, through the search, into spans.
 import ./search { Age, Search, SwitchPenalty, delay }
 import ./shares { Tally }
-import ./spans { Label, OpenSpan, Span }
+import ./spans { Label, OpenSpan, Span, covers }
 import ./tables { Lane, Tables, unknown_lane }
 import ./words { Reader, Word }
 
@@ -30,19 +30,40 @@ pub fn Message.new(penalty: SwitchPenalty) -> Message {
   }
 }
 
+// How many bytes have been read, and how many of them are in spans that have ended.
+pub spec fn Message.size(self) -> Int { @reader.size }
+pub spec fn Message.covered(self) -> Int { @open.start }
+
 // Returns the spans that end because of this chunk.
 pub simd fn Message.push(edit self, tables: Tables, chunk: [u8]) -> List<Span> {
+  claim @size() == (old self).size() + chunk.size
+  claim covers(result, (old self).covered(), @covered())
+
   var ended = List<Span>(), at: Size = 0
-  while @reader.next(tables, chunk, edit at) is some(word) { @add(word, edit ended) }
+  while @reader.next(tables, chunk, edit at) is some(word) {
+    decreases chunk.size - at
+    invariant at <= chunk.size and @size() == (old self).size() + at
+    invariant covers(ended, (old self).covered(), @covered())
+
+    @add(word, edit ended)
+  }
+
   ended
 }
 
 // Returns the rest of the spans. The Message is of no more use afterward.
 pub simd fn Message.finish(edit self, tables: Tables) -> List<Span> {
+  claim covers(result, (old self).covered(), (old self).size())
+
   var ended = List<Span>()
   if @reader.finish(tables) is some(word) { @add(word, edit ended) }
-  for age in reverse 0..min(@words, delay) { @decide(age, edit ended) }
-  if @reader.size > 0 { @end_span(@open.up_to(@reader.size), edit ended) }
+  for age in reverse 0..min(@words, delay) {
+    invariant covers(ended, (old self).covered(), @covered())
+
+    @decide(age, edit ended)
+  }
+
+  if @reader.size != @open.start { @end_span(@open.up_to(@reader.size), edit ended) }
   ended
 }
 

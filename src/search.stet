@@ -44,6 +44,8 @@ pub inline fn Search.label(self, age: Age) -> Lane { label_in(@verdict, age) }
 // Extends each labeling by a word. None of the sums wraps, since a penalty is at most 8,000 and a
 // word costs less than 33,000.
 pub inline fn Search.step(edit self, costs: Costs) {
+  claim never allocates
+
   for k in 0..labels {
     path = if @totals[k] > @penalty { @verdict } else { @paths[k] }
     @paths[k] = (path <<% 4) | u64(k)

@@ -7,6 +7,15 @@ pub type Label =
 // The bytes of a message from `start` up to but not including `end`.
 pub data Span { start: Int, end: Int, label: Label, letters: Int }
 
+// The spans run from `start` to `end` in order, with no gap or overlap, and none is empty.
+pub spec fn covers(spans: [Span], start: Int, end: Int) -> Bool {
+  if spans.size == 0 { return start == end }
+  spans[0].start == start
+    and spans[spans.size - 1].end == end
+    and (every span in spans { span.start < span.end })
+    and every i in 1..spans.size { spans[i - 1].end == spans[i].start }
+}
+
 // The span that's still growing. Its `letters` are 0 until the first word comes.
 pub type OpenSpan { pub readonly start: Int, label: Label, letters: Int }
 
@@ -26,5 +35,7 @@ pub inline fn OpenSpan.add(edit self, start: Int, letters: Int, label: Label) ->
 }
 
 pub fn OpenSpan.up_to(self, end: Int) -> Span {
+  require @start < end
+
   Span { start: @start, end, label: @label, letters: @letters }
 }

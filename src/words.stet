@@ -33,7 +33,15 @@ pub fn Reader.new() -> Reader { Reader {} }
 
 // Reads from `at` to the end of the next word. Returns none if the chunk runs out first.
 pub inline fn Reader.next(edit self, tables: Tables, chunk: [u8], edit at: Size) -> Word? {
+  require at <= chunk.size
+  claim at <= chunk.size and @size - old @size == at - old at
+  claim if result is none { at == chunk.size } else { at > old at }
+  claim never allocates
+
   while at < chunk.size {
+    decreases chunk.size - at
+    invariant old at <= at <= chunk.size and @size - old @size == at - old at
+
     if @scored < long_word and chunk[at].is_letter() {
       @read_ascii_letters(tables, chunk, edit at)
       if at == chunk.size { break }
