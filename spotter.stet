@@ -7,7 +7,7 @@ pub module
 
 import ./src/message { Message }
 import ./src/search
-import ./src/shares { Tally }
+import ./src/shares { Tally, adds_up }
 import ./src/spans { covers }
 import ./src/tables { Counts, Tables }
 
@@ -117,6 +117,7 @@ pub fn Conversation.push(edit self, chunk: [u8]) -> List<Span> {
 pub fn Conversation.finish(edit self) -> Report {
   claim covers(result.spans, (old self).covered(), (old self).received())
   claim @received() == 0 and @covered() == 0
+  claim adds_up(result.shares)
 
   rest = @message.finish(@tables.value)
   report = Report { spans: rest, shares: @message.tally.shares() }
@@ -126,7 +127,11 @@ pub fn Conversation.finish(edit self) -> Report {
 }
 
 // The shares of all the messages that have been finished, with the largest first.
-pub fn Conversation.shares(self) -> List<Share> { @finished.shares() }
+pub fn Conversation.shares(self) -> List<Share> {
+  claim adds_up(result)
+
+  @finished.shares()
+}
 
 // Labels a whole message, and returns all of its spans.
 pub fn Model.label(
@@ -135,6 +140,7 @@ pub fn Model.label(
   switch_penalty: SwitchPenalty = default_switch_penalty,
 ) -> Report {
   claim covers(result.spans, 0, text.size)
+  claim adds_up(result.shares)
 
   var conversation = Conversation.new(self, switch_penalty)
   first = conversation.push(text)

@@ -5,6 +5,10 @@ import ./tables { max_languages }
 // How much of a text has this label. A tiny share may round to 0 percent.
 pub data Share { label: Label, letters: Int, percent: Int }
 
+pub spec fn adds_up(shares: [Share]) -> Bool {
+  shares.size == 0 or shares.sum(share => share.percent) == 100
+}
+
 pub type Tally { unknown: Int, languages: [Int; max_languages] }
 
 pub fn Tally.new() -> Tally { Tally { unknown: 0, languages: [0; max_languages] } }
@@ -23,6 +27,8 @@ pub fn Tally.add_all(edit self, other: Tally) {
 
 // A share for each label that has a letter, with the largest first.
 pub fn Tally.shares(self) -> List<Share> {
+  claim adds_up(result)
+
   var shares = List<Share>()
   for i, letters in @languages {
     if letters > 0 {
@@ -41,9 +47,24 @@ pub fn Tally.shares(self) -> List<Share> {
 
 // Rounds each percentage down, and gives the points that are left to those that lost most by it.
 fn apportion(edit shares: [Share]) {
+  require shares.size > 0, every share in shares { share.letters > 0 }
+  claim shares.sum(share => share.percent) == 100
+
   total = shares.sum(share => share.letters)
-  for edit share in shares { share.percent = 100 * share.letters / total }
-  for _ in shares.sum(share => share.percent)..100 {
+  var given = 0
+  for i in 0..shares.size {
+    invariant every share in shares { share.letters > 0 }
+    invariant shares.sum(share => share.letters) == total
+    invariant given == shares[..i].sum(share => share.percent)
+    invariant given * total <= 100 * shares[..i].sum(share => share.letters)
+
+    shares[i].percent = 100 * shares[i].letters / total
+    given += shares[i].percent
+  }
+
+  for point in given..100 {
+    invariant shares.sum(share => share.percent) == point
+
     neediest = shares.find_max_by(share => 100 * share.letters - share.percent * total)
       else panic("there's a share")
     shares[neediest].percent += 1
