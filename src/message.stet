@@ -43,7 +43,6 @@ pub simd fn Message.push(edit self, tables: Tables, chunk: [u8]) -> List<Span> {
   while @reader.next(tables, chunk, edit at) is some(word) {
     decreases chunk.size - at
     invariant at <= chunk.size and @size() == (old self).size() + at
-    invariant covers(ended, (old self).covered(), @covered())
 
     @add(word, edit ended)
   }

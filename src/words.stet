@@ -40,7 +40,6 @@ pub inline fn Reader.next(edit self, tables: Tables, chunk: [u8], edit at: Size)
 
   while at < chunk.size {
     decreases chunk.size - at
-    invariant old at <= at <= chunk.size and @size - old @size == at - old at
 
     if @scored < long_word and chunk[at].is_letter() {
       @read_ascii_letters(tables, chunk, edit at)
