@@ -128,7 +128,7 @@ pub fn Conversation.finish(edit self) -> Report {
 
 // The shares of all the messages that have been finished, with the largest first.
 pub fn Conversation.shares(self) -> List<Share> {
-  claim adds_up(result)
+  claim adds_up(result) and result.size == @finished.label_count()
 
   @finished.shares()
 }

@@ -25,9 +25,15 @@ pub fn Tally.add_all(edit self, other: Tally) {
   for i, letters in other.languages { @languages[i] += letters }
 }
 
+// How many labels have a letter.
+pub spec fn Tally.label_count(self) -> Int {
+  @languages.count(letters => letters > 0) + Int(@unknown > 0)
+}
+
 // A share for each label that has a letter, with the largest first.
 pub fn Tally.shares(self) -> List<Share> {
   claim adds_up(result)
+  claim result.size == @label_count()
 
   var shares = List<Share>()
   for i, letters in @languages {

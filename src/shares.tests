@@ -1,5 +1,3 @@
-import arrays
-
 fn percents(letters: [Int]) -> List<(Label, Int)> {
   var tally = Tally.new()
   for i, count in letters {
@@ -24,7 +22,9 @@ test "percentages make 100, and each is within a point" (
   unknown: u8,
   letters: [u16; max_languages],
 ) {
-  shares = Tally { unknown, languages: arrays.map(letters, count => Int(count)) }.shares()
+  var tally = Tally { ..Tally.new(), unknown }
+  for i, count in letters { tally.languages[i] = count }
+  shares = tally.shares()
   total = shares.sum(share => share.letters)
   expect total == Int(unknown) + letters.sum(count => Int(count))
   expect shares.sum(share => share.percent) == if total == 0 { 0 } else { 100 }
