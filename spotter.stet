@@ -113,6 +113,10 @@ pub fn Conversation.push(edit self, chunk: [u8]) -> List<Span> {
   @message.push(@tables.value, chunk)
 }
 
+// The label of the next span to be returned, once that's decided. With this, a long message can be
+// routed before it ends.
+pub fn Conversation.current_label(self) -> Label? { @message.current_label() }
+
 // Ends the message, and returns the rest of its spans. The next `push` begins another at offset 0.
 pub fn Conversation.finish(edit self) -> Report {
   claim covers(result.spans, (old self).covered(), (old self).received())

@@ -35,6 +35,16 @@ test "a span is returned as soon as the delay has passed" {
   expect conversation.push(" ").map(span => (span.start, span.end)) == [(0, first.size)]
 }
 
+test "the label of the span that's still open is known after the delay" {
+  var conversation = Conversation.new(train(languages[..2]))
+  _ = conversation.push(languages[1].text(delay, 1) + " ")
+  expect conversation.current_label() is none
+  _ = conversation.push(languages[1].text(1, 2) + " ")
+  expect conversation.current_label() == :language(1)
+  _ = conversation.finish()
+  expect conversation.current_label() is none
+}
+
 test "a message owes nothing to the one before, even half a character" {
   model = train(languages[..2])
   var conversation = Conversation.new(model)

@@ -66,6 +66,8 @@ pub simd fn Message.finish(edit self, tables: Tables) -> List<Span> {
   ended
 }
 
+pub fn Message.current_label(self) -> Label? { @open.decided_label() }
+
 inline fn Message.add(edit self, word: Word, edit ended: List<Span>) {
   @search.step(word.costs)
   @waiting[@words % window] = Waiting { start: word.start, letters: word.letters }

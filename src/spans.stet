@@ -34,6 +34,10 @@ pub inline fn OpenSpan.add(edit self, start: Int, letters: Int, label: Label) ->
   none
 }
 
+pub fn OpenSpan.decided_label(self) -> Label? {
+  if @letters > 0 { @label } else { none }
+}
+
 pub fn OpenSpan.up_to(self, end: Int) -> Span {
   require @start < end
 
