@@ -17,3 +17,22 @@
 5. I get the same answer however the network cuts my message into pieces.
 6. The shares agree with the spans and add up to the whole, and no language that I used is left out.
 7. A conversation takes the same memory however long it goes on, and no bytes can crash it.
+
+## Other rules
+- Only whitespace ends a word. Emoji, symbols, invisible characters and invalid UTF-8 are skipped,
+  as digits and punctuation are.
+- A span begins at a word's first letter, so the spaces, digits and punctuation between two
+  languages go with the earlier one. Those at the start of a message go with its first word.
+- A word is cut at the next letter once it has 32 bytes, and each piece counts as a word. So text
+  with no spaces can still change language. Past 128 bytes, a word that can't be cut isn't scored.
+- Case doesn't matter. An accent is recognized whether or not it's a character of its own.
+- A message begins as unknown, and a language needs more than 8 bits of evidence to claim it.
+  Labelings within 2 bits of each other are a tie.
+- A doubtful word between sure ones takes a neighbor's label, since a switch costs the penalty.
+- Each message is labeled by itself. Earlier messages only count in the conversation's shares.
+- An empty message has no spans. Any other with no letters is one unknown span.
+- Neighboring spans always have different labels.
+- Shares come largest first, and equal ones in the model's order with unknown last. Percentages are
+  rounded by largest remainder, and a share that rounds to 0 is still listed.
+- Samples that name the same language are learned together. Training is refused if there are no
+  samples, more than eleven languages, a language with no letters, or one named "unknown".
