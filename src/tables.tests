@@ -25,6 +25,25 @@ test "costs are those that were worked out by hand" {
   expect row[2..].all(cost => cost == unused_cost)
 }
 
+test "with several languages, unknown text costs what was worked out by hand" {
+  // The first language has a and b each a third of the time. After an a, it gives b a chance of
+  // 0.879, and another a 0.060. The other languages have neither letter.
+  first = "ab ".repeat(9)
+
+  // With two languages, pairs weigh 1/4. So b has 3/4 * 1/6 + 1/4 * 0.879/2 = 0.235, which the
+  // floor and the advantage make 0.242, or 2.04 bits. In the same way a has 0.137, or 2.87 bits.
+  two = tables_of([first, "cd"])
+  expect two.run(" ab")[unknown_lane] == 16 and two.run(" aa")[unknown_lane] == 23
+
+  // With eleven they weigh 5/11, and a has 6/11 * 1/33 + 5/11 * 0.060/11 = 0.0190, which becomes
+  // 0.0199, or 5.65 bits.
+  eleven = tables_of([first, "cd", "cd", "cd", "cd", "cd", "cd", "cd", "cd", "cd", "cd"])
+  expect eleven.run(" aa")[unknown_lane] == 45
+
+  // A byte that no sample has gets little but the floor: 1/16 * 1/256 * 1.1, or 11.86 bits.
+  expect two.run(" az")[unknown_lane] == 95
+}
+
 test "a byte that no sample has is cheapest as unknown" {
   row = tables_of(["a", "abc abd bcd"]).run([each(0x20, 0x61, 0xd0), each(0x20, 0x61, 0xd0), 0xb6])
   expect row[unknown_lane] < min(row[1], row[2])

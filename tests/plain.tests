@@ -1,5 +1,6 @@
 // A slow and obvious labeler, to check the real one against. It reads the whole message at once,
-// and keeps every labeling in full. It shares only the score tables with the real one.
+// and keeps every labeling in full. It shares only the score tables with the real one, and
+// plain_costs.tests checks those.
 import unicode
 import ../spotter { Label, Model, Span }
 import ../src/tables { Counts, Tables }
