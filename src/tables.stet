@@ -31,9 +31,27 @@ pub inline fn advance(context: Context, byte: u8) -> Context { (context <<% 8) |
 
 // Each context that a sample has gets a block of rows, and each byte that a sample has gets a place
 // in every block. The rest share, so the tables stay small without two runs ever colliding.
-pub type Tables { blocks: Box<[u32; 0x1_0000]>, places: [u8; 256], rows: List<Row> }
+pub type Tables {
+  blocks: Box<[u32; 0x1_0000]>,
+  places: [u8; 256],
+  rows: List<Row>,
+  pub readonly languages: Int,  // How many there are, which is also the last lane in use.
+}
+  claim 1 <= @languages <= max_languages
+  claim every context in 0..0x1_0000 {
+    every byte in 0..256 { @blocks[context] + @places[byte] < @rows.size }
+  }
+  claim every row in @rows { is_padded(row, @languages) }
+
+// The lanes that have no language cost as much as any can.
+pub spec fn is_padded(row: Row, languages: Int) -> Bool {
+  every lane in 0..lanes { lane <= languages or row[lane] == unused_cost }
+}
 
 pub inline fn Tables.costs(self, context: Context, byte: u8) -> read Row {
+  claim is_padded(result, @languages)
+  claim never panics
+
   @rows[Int(@blocks[context]) + @places[byte]]
 }
 
@@ -122,10 +140,13 @@ fn unknown_cost(languages: [Counts], context: Context, byte: u8) -> u8 {
 
 pub fn build(languages: [Counts]) -> Tables {
   require 1 <= languages.size <= max_languages
+  claim result.languages == languages.size
 
   // No word has the byte 0, so it stands for every byte that the samples lack.
   var alphabet: List<u8> = [0], places = [u8(0); 256]
   for byte in languages.flat_map(counts => counts.anywhere.counts.keys()) {
+    invariant every place in places { place < alphabet.size }
+
     if places[byte] == 0 {
       places[byte] = u8(alphabet.size)
       alphabet.push(byte)
@@ -133,26 +154,39 @@ pub fn build(languages: [Counts]) -> Tables {
   }
 
   // A context that no sample has is scored by its second byte alone.
-  var tables = Tables { blocks: Box.of([0; 0x1_0000]), places, rows: [] }
-  for second in alphabet { tables.add_block(languages, alphabet, advance(0, second)) }
+  var blocks = Box.of([u32(0); 0x1_0000]), rows = List<Row>()
+  for i, second in alphabet {
+    invariant rows.size == alphabet.size * i
+
+    add_block(edit rows, languages, alphabet, advance(0, second))
+  }
+
   for context in 0..0x1_0000 {
-    tables.blocks[context] = u32(alphabet.size * places[context & 0xff])
+    invariant every block in blocks { block + alphabet.size <= rows.size }
+
+    blocks[context] = u32(alphabet.size * places[context & 0xff])
   }
 
   for context in Set.of(languages.flat_map(counts => counts.after_two.keys())) {
-    tables.blocks[context] = u32(tables.rows.size)
-    tables.add_block(languages, alphabet, context)
+    invariant every block in blocks { block + alphabet.size <= rows.size }
+
+    blocks[context] = u32(rows.size)
+    add_block(edit rows, languages, alphabet, context)
   }
 
-  tables
+  Tables { blocks, places, rows, languages: languages.size }
 }
 
-fn Tables.add_block(edit self, languages: [Counts], alphabet: [u8], context: Context) {
+fn add_block(edit rows: List<Row>, languages: [Counts], alphabet: [u8], context: Context) {
+  proved require every row in rows { is_padded(row, languages.size) }
+  claim every row in rows { is_padded(row, languages.size) }
+  claim rows.size == old rows.size + alphabet.size
+
   for byte in alphabet {
     var row = [unused_cost; lanes]
     row[unknown_lane] = unknown_cost(languages, context, byte)
     for i, counts in languages { row[i + 1] = cost_of(counts.chance(context, byte)) }
-    @rows.push(row)
+    rows.push(row)
   }
 }
 
