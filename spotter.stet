@@ -81,6 +81,7 @@ pub type Conversation {
   message: Message,
   finished: Tally,  // The letters of the messages that have ended.
 }
+  claim @message.is_sound(@tables.value)
 
 // What's known of a message once it has ended. `spans` has those that no `push` returned, and
 // `shares` is of the whole message, with the largest first.

@@ -19,6 +19,9 @@ pub type Message {
   pub readonly tally: Tally,  // The letters of the spans that have ended.
 }
 
+// Holds between calls, if the message is always given the same tables.
+pub spec fn Message.is_sound(self, tables: Tables) -> Bool { @reader.is_sound(tables) }
+
 pub fn Message.new(penalty: SwitchPenalty) -> Message {
   Message {
     reader: Reader.new(),
@@ -36,12 +39,15 @@ pub spec fn Message.covered(self) -> Int { @open.start }
 
 // Returns the spans that end because of this chunk.
 pub simd fn Message.push(edit self, tables: Tables, chunk: [u8]) -> List<Span> {
+  proved require @is_sound(tables)
+  claim @is_sound(tables)
   claim @size() == (old self).size() + chunk.size
   claim covers(result, (old self).covered(), @covered())
 
   var ended = List<Span>(), at: Size = 0
   while @reader.next(tables, chunk, edit at) is some(word) {
     decreases chunk.size - at
+    invariant @is_sound(tables)
     invariant at <= chunk.size and @size() == (old self).size() + at
 
     @add(word, edit ended)
@@ -52,6 +58,7 @@ pub simd fn Message.push(edit self, tables: Tables, chunk: [u8]) -> List<Span> {
 
 // Returns the rest of the spans. The Message is of no more use afterward.
 pub simd fn Message.finish(edit self, tables: Tables) -> List<Span> {
+  proved require @is_sound(tables)
   claim covers(result, (old self).covered(), (old self).size())
 
   var ended = List<Span>()
@@ -69,6 +76,8 @@ pub simd fn Message.finish(edit self, tables: Tables) -> List<Span> {
 pub fn Message.current_label(self) -> Label? { @open.decided_label() }
 
 inline fn Message.add(edit self, word: Word, edit ended: List<Span>) {
+  proved require every cost in word.costs { cost <= words.max_cost }
+
   @search.step(word.costs)
   @waiting[@words % window] = Waiting { start: word.start, letters: word.letters }
   @words += 1

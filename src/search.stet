@@ -4,7 +4,7 @@
 // what its words do, plus a penalty for each switch. Its last labels are packed into one number,
 // which is copied when another labeling branches off it, so that nothing has to be traced back.
 import ./tables { Lane, lanes, max_languages, units_per_bit, unknown_lane }
-import ./words { Costs }
+import ./words { Costs, max_cost }
 
 // A word's label is decided once this many more words have been read.
 pub const delay = 15
@@ -31,6 +31,7 @@ pub type Search {
   paths: [Path; labels] = [0; labels],
   verdict: Path = 0,  // The labels that the words would get if the message ended here.
 }
+  claim margin < @penalty <= 8000
 
 pub fn Search.new(penalty: SwitchPenalty) -> Search {
   var totals = [u16(opening); lanes]
@@ -41,9 +42,23 @@ pub fn Search.new(penalty: SwitchPenalty) -> Search {
 // The label of the word that came `age` words before the newest.
 pub inline fn Search.label(self, age: Age) -> Lane { label_in(@verdict, age) }
 
-// Extends each labeling by a word. None of the sums wraps, since a penalty is at most 8,000 and a
-// word costs less than 33,000.
+// What the cheapest labeling would cost if it ended with this word in lane k.
+spec fn Search.extended(self, costs: Costs, k: Int) -> Int {
+  require 0 <= k < lanes
+
+  min(@totals[k], @penalty) + costs[k]
+}
+
+// Extends each labeling by a word.
 pub inline fn Search.step(edit self, costs: Costs) {
+  proved require every cost in costs { cost <= max_cost }
+
+  // No sum wraps: the totals differ by exactly what the labelings' costs do, and the best is 0.
+  claim every k in 0..lanes {
+    @totals[k] - @totals[0] == (old self).extended(costs, k) - (old self).extended(costs, 0)
+  }
+
+  claim any total in @totals { total == 0 }
   claim never allocates
 
   for k in 0..labels {

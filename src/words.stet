@@ -1,6 +1,6 @@
 // Turns the bytes of a message, in chunks that may be cut anywhere, into scored words.
 import ./characters
-import ./tables { Context, Tables, advance, lanes, word_start }
+import ./tables { Context, Row, Tables, advance, lanes, word_start }
 
 // A word that has this many bytes is cut at its next letter, so that text which has no spaces can
 // still change language.
@@ -11,6 +11,19 @@ const long_word = 32
 const max_scored = 128
 
 pub type Costs = [u16; lanes]
+
+pub const max_cost = 255 * max_scored
+
+// What the search relies on: no cost is large, and none is above that of a lane with no language.
+pub spec fn are_word_costs(costs: Costs, tables: Tables) -> Bool {
+  costs[lanes - 1] <= max_cost and are_costs_up_to(costs, costs[lanes - 1], tables)
+}
+
+spec fn are_costs_up_to(costs: Costs, most: Int, tables: Tables) -> Bool {
+  every k in 0..lanes {
+    if k <= tables.languages { costs[k] <= most } else { costs[k] == most }
+  }
+}
 
 // `start` is the offset of its first letter in the message.
 pub data Word { start: Int, letters: Int, costs: Costs }
@@ -29,17 +42,26 @@ pub type Reader {
   prefix_end: Int = 0,
 }
 
+// Holds between calls, if the reader is always given the same tables.
+pub spec fn Reader.is_sound(self, tables: Tables) -> Bool {
+  0 <= @scored <= max_scored and are_costs_up_to(@word.costs, 255 * @scored, tables)
+}
+
 pub fn Reader.new() -> Reader { Reader {} }
 
 // Reads from `at` to the end of the next word. Returns none if the chunk runs out first.
 pub inline fn Reader.next(edit self, tables: Tables, chunk: [u8], edit at: Size) -> Word? {
   require at <= chunk.size
+  proved require @is_sound(tables)
+  claim @is_sound(tables)
+  claim if result is some(word) { are_word_costs(word.costs, tables) }
   claim at <= chunk.size and @size - old @size == at - old at
   claim if result is none { at == chunk.size } else { at > old at }
   claim never allocates
 
   while at < chunk.size {
     decreases chunk.size - at
+    invariant @is_sound(tables)
 
     if @scored < long_word and chunk[at].is_letter() {
       @read_ascii_letters(tables, chunk, edit at)
@@ -61,19 +83,26 @@ pub inline fn Reader.next(edit self, tables: Tables, chunk: [u8], edit at: Size)
 
 // Ends the message, and returns its last word if no space had ended that.
 pub fn Reader.finish(edit self, tables: Tables) -> Word? {
+  proved require @is_sound(tables)
+  claim if result is some(word) { are_word_costs(word.costs, tables) }
+
   if @scored > 0 { @end_word(tables) } else { none }
 }
 
 // This is the hot loop. It does for a run of ASCII letters what `add` does for any letter.
 inline fn Reader.read_ascii_letters(edit self, tables: Tables, chunk: [u8], edit at: Size) {
+  proved require @is_sound(tables) and @scored < long_word
+  claim @is_sound(tables)
+
   from = at
   end = min(chunk.size, from + long_word - @scored)
   var costs = @word.costs, context = @context
   while at < end {
+    invariant are_costs_up_to(costs, 255 * (@scored + at - from), tables)
+
     byte = chunk[at] | 0x20
     if byte < 'a' or byte > 'z' { break }
-    row = tables.costs(context, byte)
-    for k in 0..lanes { costs[k] +%= u16(row[k]) }  // It never wraps, because of max_scored.
+    add_row(edit costs, tables.costs(context, byte))
     context = advance(context, byte)
     at += 1
   }
@@ -89,6 +118,10 @@ inline fn Reader.read_ascii_letters(edit self, tables: Tables, chunk: [u8], edit
 
 // Takes the byte that was just read, whatever it is.
 inline fn Reader.read_other(edit self, tables: Tables, byte: u8) -> Word? {
+  proved require @is_sound(tables)
+  claim @is_sound(tables)
+  claim if result is some(word) { are_word_costs(word.costs, tables) }
+
   c = if byte < 0x80 { Char(byte) } else { try @partial.add(byte, @size - 1) }
   match characters.kind(c) {
     :skipped => none
@@ -118,7 +151,12 @@ inline fn Reader.character_start(self, offset: Int) -> Int {
 }
 
 inline fn Reader.add(edit self, tables: Tables, c: Char) {
+  proved require @is_sound(tables)
+  claim @is_sound(tables)
+
   for byte in characters.folded(c).bytes() {
+    invariant @is_sound(tables)
+
     @score(tables, byte)
     @context = advance(@context, byte)
   }
@@ -127,13 +165,26 @@ inline fn Reader.add(edit self, tables: Tables, c: Char) {
 }
 
 inline fn Reader.score(edit self, tables: Tables, byte: u8) {
+  proved require @is_sound(tables)
+  claim @is_sound(tables)
+
   if @scored >= max_scored { return }
-  row = tables.costs(@context, byte)
-  for k in 0..lanes { @word.costs[k] +%= u16(row[k]) }  // It never wraps, because of max_scored.
+  add_row(edit @word.costs, tables.costs(@context, byte))
   @scored += 1
 }
 
+// The sums are written as wrapping ones so that they make one vector addition, but are exact.
+inline fn add_row(edit costs: Costs, row: Row) {
+  proved require every cost in costs { cost <= max_cost }
+  claim every k in 0..lanes { costs[k] == (old costs)[k] + row[k] }
+
+  for k in 0..lanes { costs[k] +%= u16(row[k]) }
+}
+
 inline fn Reader.end_word(edit self, tables: Tables) -> Word {
+  proved require @is_sound(tables)
+  claim @is_sound(tables) and are_word_costs(result.costs, tables)
+
   @score(tables, ' ')
   @context = word_start
   @take_word()
