@@ -100,7 +100,7 @@ pub fn Conversation.new(
   Conversation {
     tables: model.tables,
     switch_penalty,
-    message: Message.new(switch_penalty),
+    message: Message.new(model.tables.value, switch_penalty),
     finished: Tally.new(),
   }
 }
@@ -127,7 +127,7 @@ pub fn Conversation.finish(edit self) -> Report {
   rest = @message.finish(@tables.value)
   report = Report { spans: rest, shares: @message.tally.shares() }
   @finished.add_all(@message.tally)
-  @message = Message.new(@switch_penalty)
+  @message = Message.new(@tables.value, @switch_penalty)
   report
 }
 

@@ -3,7 +3,7 @@ import ./search { Age, Search, SwitchPenalty, delay }
 import ./shares { Tally }
 import ./spans { Label, OpenSpan, Span, covers }
 import ./tables { Lane, Tables, unknown_lane }
-import ./words { Reader, Word }
+import ./words { Reader, Word, are_word_costs }
 
 const window = delay + 1
 
@@ -20,12 +20,16 @@ pub type Message {
 }
 
 // Holds between calls, if the message is always given the same tables.
-pub spec fn Message.is_sound(self, tables: Tables) -> Bool { @reader.is_sound(tables) }
+pub spec fn Message.is_sound(self, tables: Tables) -> Bool {
+  @reader.is_sound(tables) and @search.languages == tables.languages
+}
 
-pub fn Message.new(penalty: SwitchPenalty) -> Message {
+pub fn Message.new(tables: Tables, penalty: SwitchPenalty) -> Message {
+  claim result.is_sound(tables)
+
   Message {
     reader: Reader.new(),
-    search: Search.new(penalty),
+    search: Search.new(penalty, proof_only(tables.languages)),
     words: 0,
     waiting: [Waiting { start: 0, letters: 0 }; window],
     open: OpenSpan.new(),
@@ -76,7 +80,7 @@ pub simd fn Message.finish(edit self, tables: Tables) -> List<Span> {
 pub fn Message.current_label(self) -> Label? { @open.decided_label() }
 
 inline fn Message.add(edit self, word: Word, edit ended: List<Span>) {
-  proved require every cost in word.costs { cost <= words.max_cost }
+  proved require are_word_costs(word.costs, @search.languages)
 
   @search.step(word.costs)
   @waiting[@words % window] = Waiting { start: word.start, letters: word.letters }

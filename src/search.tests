@@ -6,7 +6,7 @@ fn favoring(favored: [Int], bits: Int) -> Costs {
 }
 
 fn labels_of(words: [Costs]) -> List<Int> {
-  var search = Search.new(14), decided = List<Int>()
+  var search = Search.new(14, proof_only(max_languages)), decided = List<Int>()
   for i, costs in words {
     search.step(costs)
     if i >= delay { decided.push(search.label(delay)) }

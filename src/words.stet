@@ -12,16 +12,16 @@ const max_scored = 128
 
 pub type Costs = [u16; lanes]
 
-pub const max_cost = 255 * max_scored
+const max_cost = 255 * max_scored
 
 // What the search relies on: no cost is large, and none is above that of a lane with no language.
-pub spec fn are_word_costs(costs: Costs, tables: Tables) -> Bool {
-  costs[lanes - 1] <= max_cost and are_costs_up_to(costs, costs[lanes - 1], tables)
+pub spec fn are_word_costs(costs: Costs, languages: Int) -> Bool {
+  costs[lanes - 1] <= max_cost and are_costs_up_to(costs, costs[lanes - 1], languages)
 }
 
-spec fn are_costs_up_to(costs: Costs, most: Int, tables: Tables) -> Bool {
+spec fn are_costs_up_to(costs: Costs, most: Int, languages: Int) -> Bool {
   every k in 0..lanes {
-    if k <= tables.languages { costs[k] <= most } else { costs[k] == most }
+    if k <= languages { costs[k] <= most } else { costs[k] == most }
   }
 }
 
@@ -44,7 +44,7 @@ pub type Reader {
 
 // Holds between calls, if the reader is always given the same tables.
 pub spec fn Reader.is_sound(self, tables: Tables) -> Bool {
-  0 <= @scored <= max_scored and are_costs_up_to(@word.costs, 255 * @scored, tables)
+  0 <= @scored <= max_scored and are_costs_up_to(@word.costs, 255 * @scored, tables.languages)
 }
 
 pub fn Reader.new() -> Reader { Reader {} }
@@ -54,7 +54,7 @@ pub inline fn Reader.next(edit self, tables: Tables, chunk: [u8], edit at: Size)
   require at <= chunk.size
   proved require @is_sound(tables)
   claim @is_sound(tables)
-  claim if result is some(word) { are_word_costs(word.costs, tables) }
+  claim if result is some(word) { are_word_costs(word.costs, tables.languages) }
   claim at <= chunk.size and @size - old @size == at - old at
   claim if result is none { at == chunk.size } else { at > old at }
   claim never allocates
@@ -84,7 +84,7 @@ pub inline fn Reader.next(edit self, tables: Tables, chunk: [u8], edit at: Size)
 // Ends the message, and returns its last word if no space had ended that.
 pub fn Reader.finish(edit self, tables: Tables) -> Word? {
   proved require @is_sound(tables)
-  claim if result is some(word) { are_word_costs(word.costs, tables) }
+  claim if result is some(word) { are_word_costs(word.costs, tables.languages) }
 
   if @scored > 0 { @end_word(tables) } else { none }
 }
@@ -98,7 +98,7 @@ inline fn Reader.read_ascii_letters(edit self, tables: Tables, chunk: [u8], edit
   end = min(chunk.size, from + long_word - @scored)
   var costs = @word.costs, context = @context
   while at < end {
-    invariant are_costs_up_to(costs, 255 * (@scored + at - from), tables)
+    invariant are_costs_up_to(costs, 255 * (@scored + at - from), tables.languages)
 
     byte = chunk[at] | 0x20
     if byte < 'a' or byte > 'z' { break }
@@ -120,7 +120,7 @@ inline fn Reader.read_ascii_letters(edit self, tables: Tables, chunk: [u8], edit
 inline fn Reader.read_other(edit self, tables: Tables, byte: u8) -> Word? {
   proved require @is_sound(tables)
   claim @is_sound(tables)
-  claim if result is some(word) { are_word_costs(word.costs, tables) }
+  claim if result is some(word) { are_word_costs(word.costs, tables.languages) }
 
   c = if byte < 0x80 { Char(byte) } else { try @partial.add(byte, @size - 1) }
   match characters.kind(c) {
@@ -183,7 +183,7 @@ inline fn add_row(edit costs: Costs, row: Row) {
 
 inline fn Reader.end_word(edit self, tables: Tables) -> Word {
   proved require @is_sound(tables)
-  claim @is_sound(tables) and are_word_costs(result.costs, tables)
+  claim @is_sound(tables) and are_word_costs(result.costs, tables.languages)
 
   @score(tables, ' ')
   @context = word_start
