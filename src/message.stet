@@ -38,7 +38,7 @@ pub fn Message.new(tables: Tables, penalty: SwitchPenalty) -> Message {
 }
 
 // How many bytes have been read, and how many of them are in spans that have ended.
-pub spec fn Message.size(self) -> Int { @reader.size }
+pub spec fn Message.size(self) -> Int { @reader.decoder.size }
 pub spec fn Message.covered(self) -> Int { @open.start }
 
 // Returns the spans that end because of this chunk.
@@ -73,7 +73,10 @@ pub simd fn Message.finish(edit self, tables: Tables) -> List<Span> {
     @decide(age, edit ended)
   }
 
-  if @reader.size != @open.start { @end_span(@open.up_to(@reader.size), edit ended) }
+  if @reader.decoder.size != @open.start {
+    @end_span(@open.up_to(@reader.decoder.size), edit ended)
+  }
+
   ended
 }
 

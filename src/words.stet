@@ -1,5 +1,6 @@
 // Turns the bytes of a message, in chunks that may be cut anywhere, into scored words.
 import ./characters
+import ./decoder { Decoder }
 import ./tables { Context, Row, Tables, advance, lanes, word_start }
 
 // A word that has this many bytes is cut at its next letter, so that text which has no spaces can
@@ -28,19 +29,15 @@ spec fn are_costs_up_to(costs: Costs, most: Int, languages: Int) -> Bool {
 // `start` is the offset of its first letter in the message.
 pub data Word { start: Int, letters: Int, costs: Costs }
 
-// The first bytes of a character, and their offset in the message.
-type Partial { bytes: [u8; 4] = [0; 4], size: Size = 0, start: Int = 0 }
-
 pub type Reader {
-  pub readonly size: Int = 0,  // The bytes of the message that have been read.
+  pub readonly decoder: Decoder = Decoder.new(),
   word: Word = Word { start: 0, letters: 0, costs: [0; lanes] },
   scored: Int = 0,  // The bytes of `word` that have been scored. It's 0 between words.
   context: Context = word_start,
   last: Char = ' ',  // The last letter or mark of `word`.
-  partial: Partial = Partial {},
-  prefix_start: Int = 0,  // Where the last run of prefix signs was.
-  prefix_end: Int = 0,
 }
+
+pub spec fn Reader.text(self) -> [u8] { @decoder.text }
 
 // Holds between calls, if the reader is always given the same tables.
 pub spec fn Reader.is_sound(self, tables: Tables) -> Bool {
@@ -55,13 +52,14 @@ pub inline fn Reader.next(edit self, tables: Tables, chunk: [u8], edit at: Size)
   proved require @is_sound(tables)
   claim @is_sound(tables)
   claim if result is some(word) { are_word_costs(word.costs, tables.languages) }
-  claim at <= chunk.size and @size - old @size == at - old at
+  claim old at <= at <= chunk.size and @text() == (old self).text() + chunk[old at..at]
   claim if result is none { at == chunk.size } else { at > old at }
   claim never allocates
 
   while at < chunk.size {
     decreases chunk.size - at
     invariant @is_sound(tables)
+    invariant old at <= at <= chunk.size and @text() == (old self).text() + chunk[old at..at]
 
     if @scored < long_word and chunk[at].is_letter() {
       @read_ascii_letters(tables, chunk, edit at)
@@ -70,8 +68,8 @@ pub inline fn Reader.next(edit self, tables: Tables, chunk: [u8], edit at: Size)
 
     byte = chunk[at]
     at += 1
-    @size += 1
     if byte == ' ' {
+      _ = @decoder.read_ascii(chunk[at - 1..at])
       if @scored > 0 { return @end_word(tables) }
     } else if @read_other(tables, byte) is some(word) {
       return word
@@ -91,8 +89,9 @@ pub fn Reader.finish(edit self, tables: Tables) -> Word? {
 
 // This is the hot loop. It does for a run of ASCII letters what `add` does for any letter.
 inline fn Reader.read_ascii_letters(edit self, tables: Tables, chunk: [u8], edit at: Size) {
-  proved require @is_sound(tables) and @scored < long_word
+  proved require @is_sound(tables) and @scored < long_word and at <= chunk.size
   claim @is_sound(tables)
+  claim old at <= at <= chunk.size and @text() == (old self).text() + chunk[old at..at]
 
   from = at
   end = min(chunk.size, from + long_word - @scored)
@@ -107,47 +106,39 @@ inline fn Reader.read_ascii_letters(edit self, tables: Tables, chunk: [u8], edit
     at += 1
   }
 
-  if @scored == 0 { @word.start = @character_start(@size) }
+  start = @decoder.read_ascii(chunk[from..at])
+  if @scored == 0 { @word.start = start }
   @word.costs = costs
   @word.letters += at - from
   @scored += at - from
-  @size += at - from
   @context = context
   @last = Char(u8.wrap(context))
 }
 
-// Takes the byte that was just read, whatever it is.
+// Takes any byte.
 inline fn Reader.read_other(edit self, tables: Tables, byte: u8) -> Word? {
   proved require @is_sound(tables)
   claim @is_sound(tables)
   claim if result is some(word) { are_word_costs(word.costs, tables.languages) }
+  claim @text() == (old self).text() + [byte]
 
-  c = if byte < 0x80 { Char(byte) } else { try @partial.add(byte, @size - 1) }
-  match characters.kind(c) {
-    :skipped => none
-    :prefix => {
-      (@prefix_start, @prefix_end) = (@character_start(@size - c.utf8_size()), @size)
-      none
-    }
+  c = try @decoder.read(byte)
+  match c.kind {
+    :skipped | :prefix => none
     :space => if @scored > 0 { @end_word(tables) } else { none }
     :mark => {
-      if @scored > 0 { @add(tables, c) }
+      if @scored > 0 { @add(tables, c.value) }
       none
     }
     :letter => {
-      is_cut = @scored >= long_word and characters.can_cut_between(@last, c)
+      is_cut = @scored >= long_word and characters.can_cut_between(@last, c.value)
       piece: Word? = if is_cut { @take_word() } else { none }
-      if @scored == 0 { @word.start = @character_start(@size - c.utf8_size()) }
+      if @scored == 0 { @word.start = c.start }
       @word.letters += 1
-      @add(tables, c)
+      @add(tables, c.value)
       piece
     }
   }
-}
-
-// Moves an offset back over any prefix signs, since a reader sees them as part of what follows.
-inline fn Reader.character_start(self, offset: Int) -> Int {
-  if offset == @prefix_end { @prefix_start } else { offset }
 }
 
 inline fn Reader.add(edit self, tables: Tables, c: Char) {
@@ -193,19 +184,4 @@ inline fn Reader.end_word(edit self, tables: Tables) -> Word {
 inline fn Reader.take_word(edit self) -> Word {
   @scored = 0
   replace(edit @word, Word { start: 0, letters: 0, costs: [0; lanes] })
-}
-
-// Takes a byte outside ASCII, and returns the character that it completes. Bytes that aren't valid
-// UTF-8 never complete one, and so are skipped as punctuation is.
-fn Partial.add(edit self, byte: u8, offset: Int) -> Char? {
-  if byte >= 0xc0 {
-    self = Partial { bytes: [byte, 0, 0, 0], size: 1, start: offset }
-    return none
-  }
-
-  if @size == 4 or @start + @size != offset { return none }
-  @bytes[@size] = byte
-  @size += 1
-  (c, size) = try @bytes[..@size].decode_char(0)
-  if size == @size { c } else { none }
 }

@@ -14,7 +14,7 @@ fn read_words(tables: Tables, message: [u8], chunk_size: Int = 1000) -> List<Wor
   }
 
   if reader.finish(tables) is some(word) { words.push(word) }
-  expect reader.size == message.size
+  expect reader.decoder.size == message.size
   words
 }
 

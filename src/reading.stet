@@ -1,0 +1,34 @@
+// What a message's bytes say, for claims. Each definition looks at the whole text so far, and knows
+// nothing of chunks.
+import ./characters { kind }
+
+// The character that the last byte completes. Bytes that aren't valid UTF-8 complete none.
+pub spec fn last_character(text: [u8]) -> Char? {
+  claim if result is some(c) { c.utf8_size() <= text.size }
+
+  last_of_size(text, 1)
+    else last_of_size(text, 2)
+    else last_of_size(text, 3)
+    else last_of_size(text, 4)
+}
+
+spec fn last_of_size(text: [u8], size: Int) -> Char? {
+  require 1 <= size <= 4
+
+  if size > text.size { return none }
+  (c, width) = try text[text.size - size..].decode_char(0)
+  if width == size { c } else { none }
+}
+
+// Where a reader would see the next character begin, which is at any prefix signs that end the
+// text.
+pub spec fn next_start(text: [u8]) -> Int {
+  decreases text.size
+  claim 0 <= result <= text.size
+
+  if last_character(text) is some(c) and kind(c) is :prefix {
+    next_start(text[..text.size - c.utf8_size()])
+  } else {
+    text.size
+  }
+}
