@@ -1,5 +1,7 @@
 // What a message's bytes say, for claims. Each definition looks at the whole text so far, and knows
 // nothing of chunks.
+part proofs/reading
+
 import ./characters { kind }
 
 // The character that the last byte completes. Bytes that aren't valid UTF-8 complete none.
@@ -30,5 +32,26 @@ pub spec fn next_start(text: [u8]) -> Int {
     next_start(text[..text.size - c.utf8_size()])
   } else {
     text.size
+  }
+}
+
+// The offset of each letter, with any prefix signs that join it.
+pub spec fn letter_starts(text: [u8]) -> List<Int> {
+  opaque
+
+  decreases text.size
+
+  if text.size == 0 { return [] }
+  before = letter_starts(text[..text.size - 1])
+  if last_character(text) is some(c) and kind(c) is :letter {
+    before + [next_start(text[..text.size - c.utf8_size()])]
+  } else {
+    before
+  }
+}
+
+pub spec fn is_rising(offsets: [Int], end: Int) -> Bool {
+  (every at in offsets { 0 <= at < end }) and every j in 0..offsets.size {
+    every i in 0..j { offsets[i] < offsets[j] }
   }
 }

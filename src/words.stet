@@ -1,6 +1,7 @@
 // Turns the bytes of a message, in chunks that may be cut anywhere, into scored words.
 import ./characters
 import ./decoder { Decoder }
+import ./reading { letter_starts }
 import ./tables { Context, Row, Tables, advance, lanes, word_start }
 
 // A word that has this many bytes is cut at its next letter, so that text which has no spaces can
@@ -41,7 +42,31 @@ pub spec fn Reader.text(self) -> [u8] { @decoder.text }
 
 // Holds between calls, if the reader is always given the same tables.
 pub spec fn Reader.is_sound(self, tables: Tables) -> Bool {
+  @is_scored(tables)
+    and 0 <= @word.letters <= letter_starts(@text()).size
+    and (@scored > 0) == (@word.letters > 0)
+    and (@scored == 0 or @word.start == letter_starts(@text())[@letters_given()])
+}
+
+spec fn Reader.is_scored(self, tables: Tables) -> Bool {
   0 <= @scored <= max_scored and are_costs_up_to(@word.costs, 255 * @scored, tables.languages)
+}
+
+// How many of the text's letters are in words that have been returned.
+pub spec fn Reader.letters_given(self) -> Int { letter_starts(@text()).size - @word.letters }
+
+// This state comes after `before`, and `word` is what was returned on the way. It has the letters
+// that come next, and begins at the first of them.
+pub spec fn Reader.follows(self, before: Reader, word: Word?, tables: Tables) -> Bool {
+  @is_sound(tables)
+    and if word is some(given) {
+      given.letters > 0
+        and @letters_given() == before.letters_given() + given.letters
+        and letter_starts(@text()).get(before.letters_given()) == given.start
+        and are_word_costs(given.costs, tables.languages)
+    } else {
+      @letters_given() == before.letters_given()
+    }
 }
 
 pub fn Reader.new() -> Reader { Reader {} }
@@ -50,15 +75,14 @@ pub fn Reader.new() -> Reader { Reader {} }
 pub inline fn Reader.next(edit self, tables: Tables, chunk: [u8], edit at: Size) -> Word? {
   require at <= chunk.size
   proved require @is_sound(tables)
-  claim @is_sound(tables)
-  claim if result is some(word) { are_word_costs(word.costs, tables.languages) }
+  claim @follows(old self, result, tables)
   claim old at <= at <= chunk.size and @text() == (old self).text() + chunk[old at..at]
   claim if result is none { at == chunk.size } else { at > old at }
   claim never allocates
 
   while at < chunk.size {
     decreases chunk.size - at
-    invariant @is_sound(tables)
+    invariant @follows(old self, none, tables)
     invariant old at <= at <= chunk.size and @text() == (old self).text() + chunk[old at..at]
 
     if @scored < long_word and chunk[at].is_letter() {
@@ -69,6 +93,8 @@ pub inline fn Reader.next(edit self, tables: Tables, chunk: [u8], edit at: Size)
     byte = chunk[at]
     at += 1
     if byte == ' ' {
+      proof reading.one_more_byte(@text(), byte)
+      prove chunk[at - 1..at] == [byte]
       _ = @decoder.read_ascii(chunk[at - 1..at])
       if @scored > 0 { return @end_word(tables) }
     } else if @read_other(tables, byte) is some(word) {
@@ -82,15 +108,17 @@ pub inline fn Reader.next(edit self, tables: Tables, chunk: [u8], edit at: Size)
 // Ends the message, and returns its last word if no space had ended that.
 pub fn Reader.finish(edit self, tables: Tables) -> Word? {
   proved require @is_sound(tables)
-  claim if result is some(word) { are_word_costs(word.costs, tables.languages) }
+  claim @follows(old self, result, tables) and @text() == (old self).text()
+  claim @letters_given() == letter_starts(@text()).size
 
   if @scored > 0 { @end_word(tables) } else { none }
 }
 
 // This is the hot loop. It does for a run of ASCII letters what `add` does for any letter.
 inline fn Reader.read_ascii_letters(edit self, tables: Tables, chunk: [u8], edit at: Size) {
-  proved require @is_sound(tables) and @scored < long_word and at <= chunk.size
-  claim @is_sound(tables)
+  proved require @is_sound(tables) and @scored < long_word and at < chunk.size
+  proved require chunk[at].is_letter()
+  claim @follows(old self, none, tables)
   claim old at <= at <= chunk.size and @text() == (old self).text() + chunk[old at..at]
 
   from = at
@@ -98,6 +126,7 @@ inline fn Reader.read_ascii_letters(edit self, tables: Tables, chunk: [u8], edit
   var costs = @word.costs, context = @context
   while at < end {
     invariant are_costs_up_to(costs, 255 * (@scored + at - from), tables.languages)
+    invariant every i in from..at { chunk[i].is_letter() }
 
     byte = chunk[at] | 0x20
     if byte < 'a' or byte > 'z' { break }
@@ -106,6 +135,8 @@ inline fn Reader.read_ascii_letters(edit self, tables: Tables, chunk: [u8], edit
     at += 1
   }
 
+  proof reading.more_ascii_letters(@text(), chunk[from..at])
+  proof reading.more_bytes(@text(), chunk[from..at])
   start = @decoder.read_ascii(chunk[from..at])
   if @scored == 0 { @word.start = start }
   @word.costs = costs
@@ -118,10 +149,10 @@ inline fn Reader.read_ascii_letters(edit self, tables: Tables, chunk: [u8], edit
 // Takes any byte.
 inline fn Reader.read_other(edit self, tables: Tables, byte: u8) -> Word? {
   proved require @is_sound(tables)
-  claim @is_sound(tables)
-  claim if result is some(word) { are_word_costs(word.costs, tables.languages) }
+  claim @follows(old self, result, tables)
   claim @text() == (old self).text() + [byte]
 
+  proof reading.one_more_byte(@text(), byte)
   c = try @decoder.read(byte)
   match c.kind {
     :skipped | :prefix => none
@@ -142,11 +173,11 @@ inline fn Reader.read_other(edit self, tables: Tables, byte: u8) -> Word? {
 }
 
 inline fn Reader.add(edit self, tables: Tables, c: Char) {
-  proved require @is_sound(tables)
-  claim @is_sound(tables)
+  proved require @is_scored(tables)
+  claim @is_scored(tables) and @scored > 0
 
-  for byte in characters.folded(c).bytes() {
-    invariant @is_sound(tables)
+  for i, byte in characters.folded(c).bytes() {
+    invariant @is_scored(tables) and (i == 0 or @scored > 0)
 
     @score(tables, byte)
     @context = advance(@context, byte)
@@ -156,8 +187,8 @@ inline fn Reader.add(edit self, tables: Tables, c: Char) {
 }
 
 inline fn Reader.score(edit self, tables: Tables, byte: u8) {
-  proved require @is_sound(tables)
-  claim @is_sound(tables)
+  proved require @is_scored(tables)
+  claim @is_scored(tables) and @scored > 0
 
   if @scored >= max_scored { return }
   add_row(edit @word.costs, tables.costs(@context, byte))
@@ -173,8 +204,8 @@ inline fn add_row(edit costs: Costs, row: Row) {
 }
 
 inline fn Reader.end_word(edit self, tables: Tables) -> Word {
-  proved require @is_sound(tables)
-  claim @is_sound(tables) and are_word_costs(result.costs, tables.languages)
+  proved require @is_sound(tables) and @scored > 0
+  claim @follows(old self, result, tables) and @scored == 0
 
   @score(tables, ' ')
   @context = word_start

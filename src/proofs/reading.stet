@@ -1,0 +1,76 @@
+// Lemmas about how a text's letters change as it grows.
+part of reading
+
+proof fn nothing_ends_inside(text: [u8], c: Char, end: Int) {
+  require last_character(text) == c, text.size - c.utf8_size() < end < text.size
+  claim last_character(text[..end]) is none
+}
+
+// All but the last byte of a character add nothing.
+proof fn last_byte_counts(text: [u8], c: Char, end: Int) {
+  require last_character(text) == c, text.size - c.utf8_size() <= end < text.size
+  decreases end
+  claim letter_starts(text[..end]) == letter_starts(text[..text.size - c.utf8_size()])
+
+  if end > text.size - c.utf8_size() {
+    nothing_ends_inside(text, c, end)
+    last_byte_counts(text, c, end - 1)
+    unfold letter_starts(text[..end])
+    prove text[..end][..end - 1] == text[..end - 1]
+  }
+}
+
+pub proof fn letters_rise(text: [u8]) {
+  decreases text.size
+  claim is_rising(letter_starts(text), next_start(text))
+
+  unfold letter_starts(text)
+  if last_character(text) is some(c) {
+    last_byte_counts(text, c, text.size - 1)
+    letters_rise(text[..text.size - c.utf8_size()])
+  } else if text.size > 0 {
+    letters_rise(text[..text.size - 1])
+  }
+}
+
+pub proof fn one_more_byte(text: [u8], byte: u8) {
+  spec longer = text + [byte]
+  claim letter_starts(longer)
+    == if last_character(longer) is some(c) and kind(c) is :letter {
+      letter_starts(text) + [next_start(longer[..longer.size - c.utf8_size()])]
+    } else {
+      letter_starts(text)
+    }
+
+  claim if byte < 0x80 { last_character(longer) == Char(byte) }
+
+  unfold letter_starts(longer)
+  prove longer[..text.size] == text
+}
+
+pub proof fn more_bytes(text: [u8], more: [u8]) {
+  decreases more.size
+  claim letter_starts(text).is_prefix_of(letter_starts(text + more))
+
+  if more.last() is some(byte) {
+    more_bytes(text, more[..more.size - 1])
+    one_more_byte(text + more[..more.size - 1], byte)
+    prove text + more[..more.size - 1] + [byte] == text + more
+  }
+}
+
+pub proof fn more_ascii_letters(text: [u8], run: [u8]) {
+  require every byte in run { byte.is_letter() }
+  decreases run.size
+
+  spec count = letter_starts(text).size
+  claim letter_starts(text + run).size == count + run.size
+  claim if run.size > 0 { letter_starts(text + run)[count] == next_start(text) }
+
+  if run.last() is some(byte) {
+    more_ascii_letters(text, run[..run.size - 1])
+    one_more_byte(text + run[..run.size - 1], byte)
+    prove text + run[..run.size - 1] + [byte] == text + run
+    prove (text + run)[..text.size] == text
+  }
+}
