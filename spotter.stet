@@ -6,9 +6,10 @@
 pub module
 
 import ./src/message { Message }
+import ./src/reading { letter_starts }
 import ./src/search
 import ./src/shares { Tally, adds_up }
-import ./src/spans { covers }
+import ./src/spans { covers, divide_letters }
 import ./src/tables { Counts, Tables }
 
 pub type Label = spans.Label
@@ -87,15 +88,18 @@ pub type Conversation {
 // `shares` is of the whole message, with the largest first.
 pub data Report { spans: List<Span>, shares: List<Share> }
 
-// For claims: the bytes of the current message so far, and how many are in spans already returned.
-pub spec fn Conversation.received(self) -> Int { @message.size() }
+// For claims: the current message so far, its size, the spans of it that have been returned, and
+// how many bytes those have.
+pub spec fn Conversation.text(self) -> [u8] { @message.text() }
+pub spec fn Conversation.received(self) -> Int { @text().size }
+pub spec fn Conversation.ended(self) -> [Span] { @message.ended() }
 pub spec fn Conversation.covered(self) -> Int { @message.covered() }
 
 pub fn Conversation.new(
   model: Model,
   switch_penalty: SwitchPenalty = default_switch_penalty,
 ) -> Conversation {
-  claim result.received() == 0 and result.covered() == 0
+  claim result.received() == 0 and result.covered() == 0 and result.ended() == []
 
   Conversation {
     tables: model.tables,
@@ -108,7 +112,8 @@ pub fn Conversation.new(
 // Takes the next bytes of the message, which may stop inside a character. Returns the spans that
 // have now ended, which are final.
 pub fn Conversation.push(edit self, chunk: [u8]) -> List<Span> {
-  claim @received() == (old self).received() + chunk.size
+  claim @text() == (old self).text() + chunk
+  claim @ended() == (old self).ended() + result
   claim covers(result, (old self).covered(), @covered())
 
   @message.push(@tables.value, chunk)
@@ -120,8 +125,12 @@ pub fn Conversation.current_label(self) -> Label? { @message.current_label() }
 
 // Ends the message, and returns the rest of its spans. The next `push` begins another at offset 0.
 pub fn Conversation.finish(edit self) -> Report {
-  claim covers(result.spans, (old self).covered(), (old self).received())
-  claim @received() == 0 and @covered() == 0
+  spec text = (old self).text()
+  spec all = (old self).ended() + result.spans
+
+  claim covers(result.spans, (old self).covered(), text.size) and covers(all, 0, text.size)
+  claim divide_letters(all, letter_starts(text))
+  claim @received() == 0 and @covered() == 0 and @ended() == []
   claim adds_up(result.shares)
 
   rest = @message.finish(@tables.value)
@@ -145,6 +154,7 @@ pub fn Model.label(
   switch_penalty: SwitchPenalty = default_switch_penalty,
 ) -> Report {
   claim covers(result.spans, 0, text.size)
+  claim divide_letters(result.spans, letter_starts(text))
   claim adds_up(result.shares)
 
   var conversation = Conversation.new(self, switch_penalty)

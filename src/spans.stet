@@ -1,4 +1,5 @@
 // Joins labeled words into spans.
+import ./reading { is_rising }
 
 pub type Label =
   | unknown
@@ -16,16 +17,51 @@ pub spec fn covers(spans: [Span], start: Int, end: Int) -> Bool {
     and every i in 1..spans.size { spans[i - 1].end == spans[i].start }
 }
 
-// The span that's still growing. Its `letters` are 0 until the first word comes.
-pub type OpenSpan { pub readonly start: Int, label: Label, letters: Int }
+pub spec fn letters_in(spans: [Span]) -> Int { spans.sum(span => span.letters) }
 
-pub fn OpenSpan.new() -> OpenSpan { OpenSpan { start: 0, label: :unknown, letters: 0 } }
+// Each span has a letter, and ends just where the letter after its last one begins. `starts` has
+// the offset of each of the message's letters.
+pub spec fn end_at_letters(spans: [Span], starts: [Int]) -> Bool {
+  every i in 0..spans.size {
+    spans[i].letters > 0 and starts.get(letters_in(spans[..i + 1])) == spans[i].end
+  }
+}
+
+// These spans are a whole message's. They have each letter once, and a switch only falls where a
+// letter begins, between spans that both have one.
+pub spec fn divide_letters(spans: [Span], starts: [Int]) -> Bool {
+  if spans.size == 0 { return starts.size == 0 }
+  letters_in(spans) == starts.size and end_at_letters(spans[..spans.size - 1], starts)
+}
+
+// The span that's still growing. Its `letters` are 0 until the first word comes.
+pub type OpenSpan {
+  pub readonly start: Int,
+  label: Label,
+  letters: Int,
+  pub readonly earlier: ProofOnly<List<Span>>,  // The spans that have ended.
+}
+  claim covers(@earlier, 0, @start) and @letters >= 0 and (@letters > 0 or @earlier.size == 0)
+
+pub spec fn OpenSpan.letters_so_far(self) -> Int { letters_in(@earlier) + @letters }
+
+pub spec fn OpenSpan.fits(self, starts: [Int]) -> Bool {
+  end_at_letters(@earlier, starts) and @letters_so_far() <= starts.size
+}
+
+pub fn OpenSpan.new() -> OpenSpan {
+  OpenSpan { start: 0, label: :unknown, letters: 0, earlier: proof_only([]) }
+}
 
 // Adds the next word. If its label is another, this returns the span that ends where it starts.
 pub inline fn OpenSpan.add(edit self, start: Int, letters: Int, label: Label) -> Span? {
+  proved require letters > 0 and (@letters == 0 or @start < start)
+  claim @letters_so_far() == (old self).letters_so_far() + letters
+  claim @earlier == if result is some(span) { old @earlier + [span] } else { old @earlier }
+
   if label != @label and @letters > 0 {
     closed = @up_to(start)
-    self = OpenSpan { start, label, letters }
+    self = OpenSpan { start, label, letters, earlier: proof_only(@earlier + [closed]) }
     return closed
   }
 
@@ -39,7 +75,17 @@ pub fn OpenSpan.decided_label(self) -> Label? {
 }
 
 pub fn OpenSpan.up_to(self, end: Int) -> Span {
-  require @start < end
+  proved require @start < end
 
   Span { start: @start, end, label: @label, letters: @letters }
+}
+
+pub proof fn starts_before_the_next_letter(open: OpenSpan, starts: [Int], end: Int) {
+  require open.fits(starts), is_rising(starts, end)
+  claim if end > 0 { open.start < end }
+  claim if open.letters > 0 and starts.get(open.letters_so_far()) is some(next) {
+    open.start < next
+  }
+
+  prove open.earlier[..open.earlier.size] == open.earlier
 }

@@ -59,6 +59,7 @@ pub spec fn Reader.letters_given(self) -> Int { letter_starts(@text()).size - @w
 // that come next, and begins at the first of them.
 pub spec fn Reader.follows(self, before: Reader, word: Word?, tables: Tables) -> Bool {
   @is_sound(tables)
+    and letter_starts(before.text()).is_prefix_of(letter_starts(@text()))
     and if word is some(given) {
       given.letters > 0
         and @letters_given() == before.letters_given() + given.letters
