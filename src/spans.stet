@@ -1,5 +1,7 @@
 // Joins labeled words into spans.
-import ./reading { is_rising }
+part proofs/spans
+
+import ./reading { is_rising, letter_starts, starts_whole }
 
 pub type Label =
   | unknown
@@ -78,14 +80,4 @@ pub fn OpenSpan.up_to(self, end: Int) -> Span {
   proved require @start < end
 
   Span { start: @start, end, label: @label, letters: @letters }
-}
-
-pub proof fn starts_before_the_next_letter(open: OpenSpan, starts: [Int], end: Int) {
-  require open.fits(starts), is_rising(starts, end)
-  claim if end > 0 { open.start < end }
-  claim if open.letters > 0 and starts.get(open.letters_so_far()) is some(next) {
-    open.start < next
-  }
-
-  prove open.earlier[..open.earlier.size] == open.earlier
 }

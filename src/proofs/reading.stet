@@ -74,3 +74,44 @@ pub proof fn more_ascii_letters(text: [u8], run: [u8]) {
     prove (text + run)[..text.size] == text
   }
 }
+
+pub spec fn starts_whole(text: [u8], at: Int) -> Bool {
+  0 <= at < text.size
+    and text[at..min(at + 4, text.size)].decode_char(0) is some((c, _))
+    and kind(c) is :letter | :prefix
+}
+
+proof fn stays_whole(text: [u8], end: Int, at: Int) {
+  require 0 <= end <= text.size, starts_whole(text[..end], at)
+  claim starts_whole(text, at)
+}
+
+proof fn prefixes_start_whole(text: [u8]) {
+  decreases text.size
+  claim next_start(text) == text.size or starts_whole(text, next_start(text))
+
+  if last_character(text) is some(c) and kind(c) is :prefix {
+    end = text.size - c.utf8_size()
+    prefixes_start_whole(text[..end])
+    if next_start(text) < end { stays_whole(text, end, next_start(text)) }
+  }
+}
+
+pub proof fn letters_start_whole(text: [u8]) {
+  decreases text.size
+  claim every at in letter_starts(text) { starts_whole(text, at) }
+
+  unfold letter_starts(text)
+  if text.size > 0 {
+    letters_start_whole(text[..text.size - 1])
+    prove every at in letter_starts(text[..text.size - 1]) { starts_whole(text, at) } by {
+      stays_whole(text, text.size - 1, at)
+    }
+  }
+
+  if last_character(text) is some(c) and kind(c) is :letter {
+    end = text.size - c.utf8_size()
+    prefixes_start_whole(text[..end])
+    if next_start(text[..end]) < end { stays_whole(text, end, next_start(text[..end])) }
+  }
+}

@@ -1,0 +1,85 @@
+// Lemmas about where spans begin, and how many letters they have.
+part of spans
+
+pub proof fn starts_before_the_next_letter(open: OpenSpan, starts: [Int], end: Int) {
+  require open.fits(starts), is_rising(starts, end)
+  claim if end > 0 { open.start < end }
+  claim if open.letters > 0 and starts.get(open.letters_so_far()) is some(next) {
+    open.start < next
+  }
+
+  prove open.earlier[..open.earlier.size] == open.earlier
+}
+
+pub proof fn switches_fall_at_letters(found: [Span], text: [u8]) {
+  require covers(found, 0, text.size), divide_letters(found, letter_starts(text))
+  claim every i in 1..found.size { starts_whole(text, found[i].start) }
+
+  reading.letters_start_whole(text)
+  prove every i in 1..found.size { letter_starts(text).has(found[i].start) } by {
+    prove found[..found.size - 1][i - 1].end == found[i].start
+  }
+}
+
+pub proof fn letters_are_counted(found: [Span], text: [u8]) {
+  spec starts = letter_starts(text)
+
+  require covers(found, 0, text.size), divide_letters(found, starts)
+
+  claim every i in 0..found.size {
+    found[i].letters == starts.count(at => found[i].start <= at < found[i].end)
+      and (found.size == 1 or found[i].letters > 0)
+  } by {
+    reading.letters_rise(text)
+    span_has_its_letters(found, starts, text.size, i)
+  }
+}
+
+proof fn span_has_its_letters(found: [Span], starts: [Int], size: Int, i: Int) {
+  require covers(found, 0, size), divide_letters(found, starts), is_rising(starts, size)
+  require 0 <= i < found.size
+  claim found[i].letters == starts.count(at => found[i].start <= at < found[i].end)
+  claim found.size == 1 or found[i].letters > 0
+
+  from = letters_in(found[..i])
+  to = from + found[i].letters
+  prove found[..found.size - 1][..i] == found[..i]
+  prove if i < found.size - 1 { found[..found.size - 1][..i + 1] == found[..i + 1] }
+  prove to == letters_in(found[..i + 1])
+  prove 0 <= from <= to <= starts.size
+  prove every k in 0..starts.size {
+    (found[i].start <= starts[k] < found[i].end) == (from <= k < to)
+  }
+
+  count_of_range(starts, found[i].start, found[i].end, from, to)
+}
+
+proof fn count_of_range(starts: [Int], low: Int, high: Int, from: Int, to: Int) {
+  require 0 <= from <= to <= starts.size
+  require every k in 0..starts.size { (low <= starts[k] < high) == (from <= k < to) }
+  decreases starts.size
+  claim starts.count(at => low <= at < high) == to - from
+
+  if starts.size > 0 {
+    count_of_range(
+      starts[..starts.size - 1],
+      low,
+      high,
+      min(from, starts.size - 1),
+      min(to, starts.size - 1),
+    )
+  }
+}
+
+pub proof fn pieces_are_text(found: [Span], text: [u8]) {
+  require is_utf8(text), covers(found, 0, text.size)
+  require every i in 1..found.size { starts_whole(text, found[i].start) }
+  claim every i in 0..found.size {
+    0 <= found[i].start <= found[i].end <= text.size and is_utf8(text[found[i].start..found[i].end])
+  } by {
+    prove every j in 0..found.size { 0 <= found[j].start < text.size }
+    prove not is_continuation_byte(text, found[i].start)
+    prove i == found.size - 1 or found[i].end == found[i + 1].start
+    utf8_part(text, found[i].start, found[i].end)
+  }
+}
