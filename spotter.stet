@@ -9,7 +9,7 @@ import ./src/message { Message }
 import ./src/reading { letter_starts }
 import ./src/search
 import ./src/shares { Tally, adds_up }
-import ./src/spans { covers, divide_letters }
+import ./src/spans { are_labeled, covers, divide_letters }
 import ./src/tables { Counts, Tables }
 
 pub type Label = spans.Label
@@ -49,6 +49,7 @@ pub type Model {
   pub readonly languages: List<Text>,  // In the order that the samples first name them.
   tables: Frozen<Tables>,
 }
+  claim @languages.size == @tables.languages
 
 pub fn Model.train(samples: [Sample]) -> Model fails TrainingError {
   var counts = Map<Text, Counts>()
@@ -95,11 +96,14 @@ pub spec fn Conversation.received(self) -> Int { @text().size }
 pub spec fn Conversation.ended(self) -> [Span] { @message.ended() }
 pub spec fn Conversation.covered(self) -> Int { @message.covered() }
 
+pub spec fn Conversation.language_count(self) -> Int { @tables.languages }
+
 pub fn Conversation.new(
   model: Model,
   switch_penalty: SwitchPenalty = default_switch_penalty,
 ) -> Conversation {
   claim result.received() == 0 and result.covered() == 0 and result.ended() == []
+  claim result.language_count() == model.languages.size and result.current_label() is none
 
   Conversation {
     tables: model.tables,
@@ -116,6 +120,11 @@ pub fn Conversation.push(edit self, chunk: [u8]) -> List<Span> {
   claim @ended() == (old self).ended() + result
   claim covers(result, (old self).covered(), @covered())
 
+  // Once there's a current label, it stays until a span with that label is returned.
+  claim if (old self).current_label() is some(label) {
+    label == if result.first() is some(next) { next.label } else { @current_label() }
+  }
+
   @message.push(@tables.value, chunk)
 }
 
@@ -129,7 +138,9 @@ pub fn Conversation.finish(edit self) -> Report {
   spec all = (old self).ended() + result.spans
 
   claim covers(result.spans, (old self).covered(), text.size) and covers(all, 0, text.size)
-  claim divide_letters(all, letter_starts(text))
+  claim divide_letters(all, letter_starts(text)) and are_labeled(all, @language_count())
+  claim if (old self).current_label() is some(label) { result.spans.first()?.label == label }
+  claim @current_label() is none
   claim @received() == 0 and @covered() == 0 and @ended() == []
   claim adds_up(result.shares)
 
@@ -155,6 +166,7 @@ pub fn Model.label(
 ) -> Report {
   claim covers(result.spans, 0, text.size)
   claim divide_letters(result.spans, letter_starts(text))
+  claim are_labeled(result.spans, @languages.size)
   claim adds_up(result.shares)
 
   var conversation = Conversation.new(self, switch_penalty)

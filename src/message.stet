@@ -2,7 +2,7 @@
 import ./reading { letter_starts }
 import ./search { Age, Search, SwitchPenalty, delay }
 import ./shares { Tally }
-import ./spans { Label, OpenSpan, Span, covers, divide_letters }
+import ./spans { Label, OpenSpan, Span, are_labeled, covers, divide_letters }
 import ./tables { Lane, Tables, unknown_lane }
 import ./words { Reader, Word, are_word_costs }
 
@@ -30,6 +30,7 @@ pub spec fn Message.is_sound(self, tables: Tables) -> Bool {
 }
 
 spec fn Message.starts(self) -> [Int] { letter_starts(@text()) }
+spec fn Message.labels(self) -> [Label] { @open.labels() }
 
 // This many of the words are in spans, and the rest are waiting.
 spec fn Message.has_decided(self, count: Int, starts: [Int]) -> Bool {
@@ -37,7 +38,7 @@ spec fn Message.has_decided(self, count: Int, starts: [Int]) -> Bool {
     and max(@words - window, 0) <= count <= @words
     and are_placed(@given, starts)
     and are_waiting(@waiting, @given)
-    and @open.fits(starts)
+    and @open.fits(starts, @search.languages)
     and @open.letters_so_far() == letters_in(@given[..count])
 }
 
@@ -83,6 +84,9 @@ pub simd fn Message.push(edit self, tables: Tables, chunk: [u8]) -> List<Span> {
   claim @text() == (old self).text() + chunk
   claim @ended() == (old self).ended() + result
   claim covers(result, (old self).covered(), @covered())
+  claim if (old self).current_label() is some(label) {
+    label == if result.first() is some(next) { next.label } else { @current_label() }
+  }
 
   var ended = List<Span>(), at: Size = 0
   while @reader.next(tables, chunk, edit at) is some(word) {
@@ -90,6 +94,7 @@ pub simd fn Message.push(edit self, tables: Tables, chunk: [u8]) -> List<Span> {
     invariant @is_sound(tables)
     invariant at <= chunk.size and @text() == (old self).text() + chunk[..at]
     invariant @ended() == (old self).ended() + ended
+    invariant (old self).labels().is_prefix_of(@labels())
 
     @add(word, edit ended)
   }
@@ -103,12 +108,15 @@ pub simd fn Message.finish(edit self, tables: Tables) -> List<Span> {
   claim covers(result, (old self).covered(), (old self).text().size)
   claim covers((old self).ended() + result, 0, (old self).text().size)
   claim divide_letters((old self).ended() + result, letter_starts((old self).text()))
+  claim are_labeled((old self).ended() + result, tables.languages)
+  claim if (old self).current_label() is some(label) { result.first()?.label == label }
 
   var ended = List<Span>()
   if @reader.finish(tables) is some(word) { @add(word, edit ended) }
   for age in reverse 0..min(@words, delay) {
     invariant @has_decided(@words - age, @starts())
     invariant @ended() == (old self).ended() + ended
+    invariant (old self).labels().is_prefix_of(@labels())
 
     @decide(age, edit ended)
   }
@@ -131,7 +139,7 @@ inline fn Message.add(edit self, word: Word, edit ended: List<Span>) {
   proved require word.letters > 0 and @starts().get(letters_in(@given)) == word.start
   proved require letters_in(@given) + word.letters <= @starts().size
   claim @has_decided(max(@words - delay, 0), @starts()) and @given == old @given + [word]
-  claim (old self).ended().is_prefix_of(@ended())
+  claim (old self).ended().is_prefix_of(@ended()) and (old self).labels().is_prefix_of(@labels())
   claim ended == old ended + @ended()[(old self).ended().size..]
 
   @search.step(word.costs)
@@ -144,7 +152,7 @@ inline fn Message.add(edit self, word: Word, edit ended: List<Span>) {
 inline fn Message.decide(edit self, age: Age, edit ended: List<Span>) {
   proved require age < @words and @has_decided(@words - 1 - age, @starts())
   claim @has_decided(@words - age, @starts())
-  claim (old self).ended().is_prefix_of(@ended())
+  claim (old self).ended().is_prefix_of(@ended()) and (old self).labels().is_prefix_of(@labels())
   claim ended == old ended + @ended()[(old self).ended().size..]
 
   proof reading.letters_rise(@text())

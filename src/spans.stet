@@ -19,6 +19,16 @@ pub spec fn covers(spans: [Span], start: Int, end: Int) -> Bool {
     and every i in 1..spans.size { spans[i - 1].end == spans[i].start }
 }
 
+// Neighbors have different labels, and each is unknown or one of this many languages.
+pub spec fn are_labeled(spans: [Span], languages: Int) -> Bool {
+  (every span in spans { is_label(span.label, languages) })
+    and every i in 1..spans.size { spans[i - 1].label != spans[i].label }
+}
+
+pub spec fn is_label(label: Label, languages: Int) -> Bool {
+  if label is :language(i) { 0 <= i < languages } else { true }
+}
+
 pub spec fn letters_in(spans: [Span]) -> Int { spans.sum(span => span.letters) }
 
 // Each span has a letter, and ends just where the letter after its last one begins. `starts` has
@@ -44,11 +54,20 @@ pub type OpenSpan {
   pub readonly earlier: ProofOnly<List<Span>>,  // The spans that have ended.
 }
   claim covers(@earlier, 0, @start) and @letters >= 0 and (@letters > 0 or @earlier.size == 0)
+  claim if @earlier.last() is some(last) { last.label != @label }
+
+// The label of each span so far, including this one once it has a word.
+pub spec fn OpenSpan.labels(self) -> List<Label> {
+  @earlier.map(span => span.label) + if @letters > 0 { [@label] } else { [] }
+}
 
 pub spec fn OpenSpan.letters_so_far(self) -> Int { letters_in(@earlier) + @letters }
 
-pub spec fn OpenSpan.fits(self, starts: [Int]) -> Bool {
-  end_at_letters(@earlier, starts) and @letters_so_far() <= starts.size
+pub spec fn OpenSpan.fits(self, starts: [Int], languages: Int) -> Bool {
+  end_at_letters(@earlier, starts)
+    and @letters_so_far() <= starts.size
+    and are_labeled(@earlier, languages)
+    and is_label(@label, languages)
 }
 
 pub fn OpenSpan.new() -> OpenSpan {
@@ -60,6 +79,7 @@ pub inline fn OpenSpan.add(edit self, start: Int, letters: Int, label: Label) ->
   proved require letters > 0 and (@letters == 0 or @start < start)
   claim @letters_so_far() == (old self).letters_so_far() + letters
   claim @earlier == if result is some(span) { old @earlier + [span] } else { old @earlier }
+  claim (old self).labels().is_prefix_of(@labels())
 
   if label != @label and @letters > 0 {
     closed = @up_to(start)

@@ -62,6 +62,26 @@ test "chunks and earlier messages make no difference" (seed: u32) {
   }
 }
 
+test "the current label is that of the next span, and is there once the delay has passed" (
+  seed: u32,
+) {
+  var conversation = Conversation.new(model_of(3)), rng = random.new(seed)
+  for each in seeds(seed) {
+    // No word here is long enough to be cut, so each space ends exactly one.
+    text = List.filled_by(rng.below(12), i => languages[rng.below(4)].text(5, each + i)).join(" ")
+    var spans = List<spotter.Span>(), promises = List<(Int, Label)>(), words = 0
+    for chunk in text.bytes.chunks(1 + rng.below(40)) {
+      spans.append(conversation.push(chunk))
+      words += chunk.count(byte => byte == ' ')
+      expect (conversation.current_label() is not none) == (words > 15)
+      if conversation.current_label() is some(label) { promises.push((spans.size, label)) }
+    }
+
+    spans.append(conversation.finish().spans)
+    for (next, label) in promises { expect spans[next].label == label }
+  }
+}
+
 test "the shares are those of the letters in the spans" (seed: u32) {
   model = model_of(3)
   for text in seeds(seed).map(each => messy_text(4, each)) {

@@ -2,7 +2,7 @@
 part of spans
 
 pub proof fn starts_before_the_next_letter(open: OpenSpan, starts: [Int], end: Int) {
-  require open.fits(starts), is_rising(starts, end)
+  require end_at_letters(open.earlier, starts), is_rising(starts, end)
   claim if end > 0 { open.start < end }
   claim if open.letters > 0 and starts.get(open.letters_so_far()) is some(next) {
     open.start < next
