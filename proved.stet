@@ -3,6 +3,7 @@
 import ./spotter { Conversation, Report, Span }
 import ./src/characters { kind }
 import ./src/reading { letter_starts }
+import ./src/shares { are_shares_of }
 import ./src/spans { are_labeled, covers, divide_letters }
 
 // Sends one message, cut anywhere by `cuts`, and gathers its spans.
@@ -11,7 +12,7 @@ pub fn send(edit conversation: Conversation, text: [u8], cuts: [Size]) -> Report
   spec found = result.spans
 
   claim covers(found, 0, text.size) and divide_letters(found, letter_starts(text))
-  claim are_labeled(found, conversation.language_count())
+  claim are_labeled(found, conversation.language_count()) and are_shares_of(result.shares, found)
 
   // Whatever the bytes, a switch falls at the first byte of a whole letter, or of a sign that joins
   // one. So it's never at an accent, a digit, punctuation or a space.

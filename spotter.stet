@@ -8,7 +8,7 @@ pub module
 import ./src/message { Message }
 import ./src/reading { letter_starts }
 import ./src/search
-import ./src/shares { Tally, adds_up }
+import ./src/shares { Tally, adds_up, are_fair, are_shares_of }
 import ./src/spans { are_labeled, covers, divide_letters }
 import ./src/tables { Counts, Tables }
 
@@ -96,6 +96,9 @@ pub spec fn Conversation.received(self) -> Int { @text().size }
 pub spec fn Conversation.ended(self) -> [Span] { @message.ended() }
 pub spec fn Conversation.covered(self) -> Int { @message.covered() }
 
+// The spans of all the messages that have been finished.
+pub spec fn Conversation.history(self) -> [Span] { @finished.counted }
+
 pub spec fn Conversation.language_count(self) -> Int { @tables.languages }
 
 pub fn Conversation.new(
@@ -104,6 +107,7 @@ pub fn Conversation.new(
 ) -> Conversation {
   claim result.received() == 0 and result.covered() == 0 and result.ended() == []
   claim result.language_count() == model.languages.size and result.current_label() is none
+  claim result.history() == []
 
   Conversation {
     tables: model.tables,
@@ -117,7 +121,7 @@ pub fn Conversation.new(
 // have now ended, which are final.
 pub fn Conversation.push(edit self, chunk: [u8]) -> List<Span> {
   claim @text() == (old self).text() + chunk
-  claim @ended() == (old self).ended() + result
+  claim @ended() == (old self).ended() + result and @history() == (old self).history()
   claim covers(result, (old self).covered(), @covered())
 
   // Once there's a current label, it stays until a span with that label is returned.
@@ -142,7 +146,8 @@ pub fn Conversation.finish(edit self) -> Report {
   claim if (old self).current_label() is some(label) { result.spans.first()?.label == label }
   claim @current_label() is none
   claim @received() == 0 and @covered() == 0 and @ended() == []
-  claim adds_up(result.shares)
+  claim are_shares_of(result.shares, all) and adds_up(result.shares) and are_fair(result.shares)
+  claim @history() == (old self).history() + all
 
   rest = @message.finish(@tables.value)
   report = Report { spans: rest, shares: @message.tally.shares() }
@@ -153,6 +158,7 @@ pub fn Conversation.finish(edit self) -> Report {
 
 // The shares of all the messages that have been finished, with the largest first.
 pub fn Conversation.shares(self) -> List<Share> {
+  claim are_shares_of(result, @history()) and are_fair(result)
   claim adds_up(result) and result.size == @finished.label_count()
 
   @finished.shares()
@@ -167,7 +173,8 @@ pub fn Model.label(
   claim covers(result.spans, 0, text.size)
   claim divide_letters(result.spans, letter_starts(text))
   claim are_labeled(result.spans, @languages.size)
-  claim adds_up(result.shares)
+  claim are_shares_of(result.shares, result.spans)
+  claim adds_up(result.shares) and are_fair(result.shares)
 
   var conversation = Conversation.new(self, switch_penalty)
   first = conversation.push(text)

@@ -39,6 +39,7 @@ spec fn Message.has_decided(self, count: Int, starts: [Int]) -> Bool {
     and are_placed(@given, starts)
     and are_waiting(@waiting, @given)
     and @open.fits(starts, @search.languages)
+    and @tally.counted == @ended()
     and @open.letters_so_far() == letters_in(@given[..count])
 }
 
@@ -109,6 +110,7 @@ pub simd fn Message.finish(edit self, tables: Tables) -> List<Span> {
   claim covers((old self).ended() + result, 0, (old self).text().size)
   claim divide_letters((old self).ended() + result, letter_starts((old self).text()))
   claim are_labeled((old self).ended() + result, tables.languages)
+  claim @tally.counted == (old self).ended() + result
   claim if (old self).current_label() is some(label) { result.first()?.label == label }
 
   var ended = List<Span>()
@@ -164,6 +166,8 @@ inline fn Message.decide(edit self, age: Age, edit ended: List<Span>) {
 }
 
 fn Message.end_span(edit self, span: Span, edit ended: List<Span>) {
+  proved require span.letters >= 0 and spans.is_label(span.label, @search.languages)
+
   @tally.add(span)
   ended.push(span)
 }

@@ -1,11 +1,16 @@
-fn percents(letters: [Int]) -> List<(Label, Int)> {
+// The first count is of unknown letters, and the rest are each language's.
+fn tally_of(letters: [Int]) -> Tally {
   var tally = Tally.new()
   for i, count in letters {
     label: Label = if i == 0 { :unknown } else { :language(i - 1) }
     tally.add(Span { start: 0, end: count, label, letters: count })
   }
 
-  tally.shares().map(share => (share.label, share.percent))
+  tally
+}
+
+fn percents(letters: [Int]) -> List<(Label, Int)> {
+  tally_of(letters).shares().map(share => (share.label, share.percent))
 }
 
 test "the largest share comes first, and ties go by the model's order with unknown last" {
@@ -22,9 +27,7 @@ test "percentages make 100, and each is within a point" (
   unknown: u8,
   letters: [u16; max_languages],
 ) {
-  var tally = Tally { ..Tally.new(), unknown }
-  for i, count in letters { tally.languages[i] = count }
-  shares = tally.shares()
+  shares = tally_of([Int(unknown)] + letters.map(count => Int(count))).shares()
   total = shares.sum(share => share.letters)
   expect total == Int(unknown) + letters.sum(count => Int(count))
   expect shares.sum(share => share.percent) == if total == 0 { 0 } else { 100 }
