@@ -44,6 +44,11 @@ pub fn Utf8.bytes(self) -> [u8] { @buffer[..@size] }
 
 // The bytes that are scored for a letter or a mark, which are the same in either case.
 pub fn folded(c: Char) -> Utf8 {
+  claim result.bytes() == utf8_of(Int(unicode.fold_char(c)))
+  claim if c is 'a'..='z' | 'A'..='Z' { result.bytes() == [u8(Int(c)) | 0x20] }
+  claim never panics
+  claim terminates
+
   var utf8 = Utf8 { buffer: [0; 8], size: 0 }
   utf8.add(unicode.fold_char(c))
   utf8
@@ -51,18 +56,24 @@ pub fn folded(c: Char) -> Utf8 {
 
 // Whether a word can be cut between one of its letters or marks and the letter that follows.
 pub fn can_cut_between(before: Char, letter: Char) -> Bool {
+  claim never panics
+  claim terminates
+
   // Whether a mark joins two letters depends on more than this pair, so assume that it does.
   if kind(before) is :mark { return false }
 
   var pair = Utf8 { buffer: [0; 8], size: 0 }
   pair.add(before)
   pair.add(letter)
+  proof utf8_one(Int(before))
+  proof utf8_push(utf8_of(Int(before)), Int(letter))
   unicode.grapheme_count(pair.bytes().utf8() else panic("two characters are valid UTF-8")) == 2
 }
 
 fn Utf8.add(edit self, c: Char) {
   require @size <= 4
   claim @size <= old @size + 4
+  claim @bytes() == (old self).bytes() + utf8_of(Int(c))
 
   code = Int(c)
   size = c.utf8_size()
