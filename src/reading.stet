@@ -50,6 +50,21 @@ pub spec fn letter_starts(text: [u8]) -> List<Int> {
   }
 }
 
+// The letters, accents and spaces, with everything else left out.
+pub spec fn significant(text: [u8]) -> List<Char> {
+  opaque
+
+  decreases text.size
+
+  if text.size == 0 { return [] }
+  before = significant(text[..text.size - 1])
+  if last_character(text) is some(c) and kind(c) is :letter | :mark | :space {
+    before + [c]
+  } else {
+    before
+  }
+}
+
 pub spec fn is_rising(offsets: [Int], end: Int) -> Bool {
   (every at in offsets { 0 <= at < end }) and every j in 0..offsets.size {
     every i in 0..j { offsets[i] < offsets[j] }

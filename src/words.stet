@@ -1,7 +1,9 @@
 // Turns the bytes of a message, in chunks that may be cut anywhere, into scored words.
+import unicode
 import ./characters
 import ./decoder { Decoder }
-import ./reading { letter_starts }
+import ./reading { letter_starts, significant }
+import ./spelling { Scored, Spelling, context_after, cost, costs_of, spelled, words_of }
 import ./tables { Context, Row, Tables, advance, lanes, word_start }
 
 // A word that has this many bytes is cut at its next letter, so that text which has no spaces can
@@ -18,11 +20,8 @@ const max_cost = 255 * max_scored
 
 // What the search relies on: no cost is large, and none is above that of a lane with no language.
 pub spec fn are_word_costs(costs: Costs, languages: Int) -> Bool {
-  costs[lanes - 1] <= max_cost and are_costs_up_to(costs, costs[lanes - 1], languages)
-}
-
-spec fn are_costs_up_to(costs: Costs, most: Int, languages: Int) -> Bool {
-  every k in 0..lanes {
+  most = costs[lanes - 1]
+  most <= max_cost and every k in 0..lanes {
     if k <= languages { costs[k] <= most } else { costs[k] == most }
   }
 }
@@ -35,39 +34,58 @@ pub type Reader {
   word: Word = Word { start: 0, letters: 0, costs: [0; lanes] },
   scored: Int = 0,  // The bytes of `word` that have been scored. It's 0 between words.
   context: Context = word_start,
-  last: Char = ' ',  // The last letter or mark of `word`.
+  last: Char = ' ',                                     // The last letter or mark of `word`.
+  bytes: ProofOnly<List<u8>> = proof_only([' ', ' ']),  // Those of `word`, after two of context.
 }
 
 pub spec fn Reader.text(self) -> [u8] { @decoder.text }
 
+pub spec fn Reader.spelling(self, tables: Tables) -> Spelling {
+  spelled(tables, significant(@text()))
+}
+
+// How many of the text's letters are in words that have been returned.
+pub spec fn Reader.letters_given(self) -> Int { letter_starts(@text()).size - @word.letters }
+
 // Holds between calls, if the reader is always given the same tables.
 pub spec fn Reader.is_sound(self, tables: Tables) -> Bool {
+  expected = @spelling(tables)
   @is_scored(tables)
+    and (@bytes, @word.letters, @last) == (expected.bytes, expected.letters, expected.last)
     and 0 <= @word.letters <= letter_starts(@text()).size
     and (@scored > 0) == (@word.letters > 0)
     and (@scored == 0 or @word.start == letter_starts(@text())[@letters_given()])
 }
 
 spec fn Reader.is_scored(self, tables: Tables) -> Bool {
-  0 <= @scored <= max_scored and are_costs_up_to(@word.costs, 255 * @scored, tables.languages)
+  are_scores_of(@word.costs, @context, tables, @bytes)
+    and @scored == min(@bytes.size - 2, max_scored)
 }
 
-// How many of the text's letters are in words that have been returned.
-pub spec fn Reader.letters_given(self) -> Int { letter_starts(@text()).size - @word.letters }
+spec fn are_scores_of(costs: Costs, context: Context, tables: Tables, bytes: [u8]) -> Bool {
+  bytes.size >= 2
+    and context == context_after(bytes)
+    and every k in 0..lanes { costs[k] == cost(tables, bytes, k) }
+}
 
-// This state comes after `before`, and `word` is what was returned on the way. It has the letters
-// that come next, and begins at the first of them.
+// This state comes after `before`, and `word` is what was returned on the way.
 pub spec fn Reader.follows(self, before: Reader, word: Word?, tables: Tables) -> Bool {
   @is_sound(tables)
     and letter_starts(before.text()).is_prefix_of(letter_starts(@text()))
-    and if word is some(given) {
-      given.letters > 0
-        and @letters_given() == before.letters_given() + given.letters
-        and letter_starts(@text()).get(before.letters_given()) == given.start
-        and are_word_costs(given.costs, tables.languages)
-    } else {
-      @letters_given() == before.letters_given()
-    }
+    and @has_placed(before, word)
+    and @spelling(tables).words == before.spelling(tables).words + unplaced(word)
+}
+
+// The word has the letters that come next, and begins at the first of them.
+pub spec fn Reader.has_placed(self, before: Reader, word: Word?) -> Bool {
+  given = word else return @letters_given() == before.letters_given()
+  given.letters > 0
+    and @letters_given() == before.letters_given() + given.letters
+    and letter_starts(@text()).get(before.letters_given()) == given.start
+}
+
+pub spec fn unplaced(word: Word?) -> List<Scored> {
+  if word is some(given) { [Scored { letters: given.letters, costs: given.costs }] } else { [] }
 }
 
 pub fn Reader.new() -> Reader { Reader {} }
@@ -95,6 +113,7 @@ pub inline fn Reader.next(edit self, tables: Tables, chunk: [u8], edit at: Size)
     at += 1
     if byte == ' ' {
       proof reading.one_more_byte(@text(), byte)
+      proof spelling.one_more_byte(tables, @text(), byte)
       prove chunk[at - 1..at] == [byte]
       _ = @decoder.read_ascii(chunk[at - 1..at])
       if @scored > 0 { return @end_word(tables) }
@@ -109,7 +128,8 @@ pub inline fn Reader.next(edit self, tables: Tables, chunk: [u8], edit at: Size)
 // Ends the message, and returns its last word if no space had ended that.
 pub fn Reader.finish(edit self, tables: Tables) -> Word? {
   proved require @is_sound(tables)
-  claim @follows(old self, result, tables) and @text() == (old self).text()
+  claim @has_placed(old self, result) and @text() == (old self).text()
+  claim words_of(tables, significant(@text())) == @spelling(tables).words + unplaced(result)
   claim @letters_given() == letter_starts(@text()).size
 
   if @scored > 0 { @end_word(tables) } else { none }
@@ -125,18 +145,23 @@ inline fn Reader.read_ascii_letters(edit self, tables: Tables, chunk: [u8], edit
   from = at
   end = min(chunk.size, from + long_word - @scored)
   var costs = @word.costs, context = @context
+  spec var bytes = @bytes
   while at < end {
-    invariant are_costs_up_to(costs, 255 * (@scored + at - from), tables.languages)
+    invariant are_scores_of(costs, context, tables, bytes)
+    invariant bytes == @bytes + chunk[from..at].map(each => each | 0x20)
     invariant every i in from..at { chunk[i].is_letter() }
 
     byte = chunk[at] | 0x20
     if byte < 'a' or byte > 'z' { break }
+    proof spelling.one_more_run(tables, bytes, byte)
+    spec bytes += [byte]
     add_row(edit costs, tables.costs(context, byte))
     context = advance(context, byte)
     at += 1
   }
 
   proof reading.more_ascii_letters(@text(), chunk[from..at])
+  proof spelling.more_ascii_letters(tables, @text(), chunk[from..at])
   proof reading.more_bytes(@text(), chunk[from..at])
   start = @decoder.read_ascii(chunk[from..at])
   if @scored == 0 { @word.start = start }
@@ -144,7 +169,8 @@ inline fn Reader.read_ascii_letters(edit self, tables: Tables, chunk: [u8], edit
   @word.letters += at - from
   @scored += at - from
   @context = context
-  @last = Char(u8.wrap(context))
+  @last = Char(chunk[at - 1])
+  @bytes = proof_only(bytes)
 }
 
 // Takes any byte.
@@ -154,6 +180,7 @@ inline fn Reader.read_other(edit self, tables: Tables, byte: u8) -> Word? {
   claim @text() == (old self).text() + [byte]
 
   proof reading.one_more_byte(@text(), byte)
+  proof spelling.one_more_byte(tables, @text(), byte)
   c = try @decoder.read(byte)
   match c.kind {
     :skipped | :prefix => none
@@ -164,7 +191,7 @@ inline fn Reader.read_other(edit self, tables: Tables, byte: u8) -> Word? {
     }
     :letter => {
       is_cut = @scored >= long_word and characters.can_cut_between(@last, c.value)
-      piece: Word? = if is_cut { @take_word() } else { none }
+      piece: Word? = if is_cut { @take_word(tables) } else { none }
       if @scored == 0 { @word.start = c.start }
       @word.letters += 1
       @add(tables, c.value)
@@ -175,13 +202,13 @@ inline fn Reader.read_other(edit self, tables: Tables, byte: u8) -> Word? {
 
 inline fn Reader.add(edit self, tables: Tables, c: Char) {
   proved require @is_scored(tables)
-  claim @is_scored(tables) and @scored > 0
+  claim @is_scored(tables) and @bytes == old @bytes + utf8_of(Int(unicode.fold_char(c)))
 
-  for i, byte in characters.folded(c).bytes() {
-    invariant @is_scored(tables) and (i == 0 or @scored > 0)
+  folded = characters.folded(c)
+  for i, byte in folded.bytes() {
+    invariant @is_scored(tables) and @bytes == old @bytes + folded.bytes()[..i]
 
     @score(tables, byte)
-    @context = advance(@context, byte)
   }
 
   @last = c
@@ -189,31 +216,47 @@ inline fn Reader.add(edit self, tables: Tables, c: Char) {
 
 inline fn Reader.score(edit self, tables: Tables, byte: u8) {
   proved require @is_scored(tables)
-  claim @is_scored(tables) and @scored > 0
+  claim @is_scored(tables) and @bytes == old @bytes + [byte]
 
-  if @scored >= max_scored { return }
-  add_row(edit @word.costs, tables.costs(@context, byte))
-  @scored += 1
+  proof spelling.one_more_run(tables, @bytes, byte)
+  if @scored < max_scored {
+    add_row(edit @word.costs, tables.costs(@context, byte))
+    @scored += 1
+  }
+
+  @context = advance(@context, byte)
+  @bytes = proof_only(@bytes + [byte])
 }
 
 // The sums are written as wrapping ones so that they make one vector addition, but are exact.
 inline fn add_row(edit costs: Costs, row: Row) {
-  proved require every cost in costs { cost <= max_cost }
+  proved require every each in costs { each <= max_cost }
   claim every k in 0..lanes { costs[k] == (old costs)[k] + row[k] }
 
   for k in 0..lanes { costs[k] +%= u16(row[k]) }
 }
 
 inline fn Reader.end_word(edit self, tables: Tables) -> Word {
-  proved require @is_sound(tables) and @scored > 0
-  claim @follows(old self, result, tables) and @scored == 0
+  proved require @is_scored(tables)
+  claim @is_scored(tables) and @bytes == [' ', ' '] and @word.letters == 0
+  claim result == Word { ..old @word, costs: costs_of(tables, old @bytes + [' ']) }
 
   @score(tables, ' ')
+  word = @take_word(tables)
   @context = word_start
-  @take_word()
+  @bytes = proof_only([' ', ' '])
+  word
 }
 
-inline fn Reader.take_word(edit self) -> Word {
+inline fn Reader.take_word(edit self, tables: Tables) -> Word {
+  proved require @is_scored(tables)
+  claim @is_scored(tables)
+    and @bytes == (old @bytes)[(old @bytes).size - 2..]
+    and @word.letters == 0
+  claim result == Word { ..old @word, costs: costs_of(tables, old @bytes) }
+
+  prove @word.costs == costs_of(tables, @bytes)
   @scored = 0
+  @bytes = proof_only(@bytes[@bytes.size - 2..])
   replace(edit @word, Word { start: 0, letters: 0, costs: [0; lanes] })
 }
