@@ -1,18 +1,18 @@
 // Laws about whole messages, worded from the side of the people who rely on them. This file is only
 // here for its proofs, and users can't import it.
-import ./spotter { Conversation, Report, Span }
+import ./spotter { Conversation, Report, Span, are_spans_of }
 import ./src/characters { kind }
 import ./src/reading { letter_starts }
 import ./src/shares { are_shares_of }
-import ./src/spans { are_labeled, covers, divide_letters }
+import ./src/spans
 
 // Sends one message, cut anywhere by `cuts`, and gathers its spans.
 pub fn send(edit conversation: Conversation, text: [u8], cuts: [Size]) -> Report {
   proved require conversation.text() == [] and conversation.ended() == []
   spec found = result.spans
 
-  claim covers(found, 0, text.size) and divide_letters(found, letter_starts(text))
-  claim are_labeled(found, conversation.language_count()) and are_shares_of(result.shares, found)
+  claim are_spans_of(found, text, (old conversation).made_with())
+  claim are_shares_of(result.shares, found)
 
   // Whatever the bytes, a switch falls at the first byte of a whole letter, or of a sign that joins
   // one. So it's never at an accent, a digit, punctuation or a space.

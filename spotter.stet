@@ -6,10 +6,11 @@
 pub module
 
 import ./src/message { Message }
-import ./src/reading { letter_starts }
+import ./src/outline { Settings }
+import ./src/reading { letter_starts, significant }
 import ./src/search
 import ./src/shares { Tally, adds_up, are_fair, are_shares_of }
-import ./src/spans { are_labeled, covers, divide_letters }
+import ./src/spans { are_labeled, covers, divide_letters, runs_of }
 import ./src/tables { Counts, Tables }
 
 pub type Label = spans.Label
@@ -82,8 +83,10 @@ pub type Conversation {
   switch_penalty: SwitchPenalty,
   message: Message,
   finished: Tally,  // The letters of the messages that have ended.
+  model: ProofOnly<Model>,
 }
   claim @message.is_sound(@tables.value)
+  claim @message.settings.penalty == @switch_penalty and @model.tables.value == @tables.value
 
 // What's known of a message once it has ended. `spans` has those that no `push` returned, and
 // `shares` is of the whole message, with the largest first.
@@ -99,14 +102,26 @@ pub spec fn Conversation.covered(self) -> Int { @message.covered() }
 // The spans of all the messages that have been finished.
 pub spec fn Conversation.history(self) -> [Span] { @finished.counted }
 
-pub spec fn Conversation.language_count(self) -> Int { @tables.languages }
+// What a conversation was made with, which never changes.
+pub spec fn Conversation.made_with(self) -> (Model, SwitchPenalty) { (@model, @switch_penalty) }
+
+// What's proved of all the spans of a message. They cover it, and only meet where a letter begins.
+// Their labels and counts of letters are decided by its letters, accents and spaces alone.
+pub spec fn are_spans_of(all: [Span], text: [u8], made_with: (Model, SwitchPenalty)) -> Bool {
+  (model, penalty) = made_with
+  settings = Settings { tables: model.tables.value, penalty }
+  covers(all, 0, text.size)
+    and divide_letters(all, letter_starts(text))
+    and are_labeled(all, model.languages.size)
+    and (text == [] or runs_of(all) == settings.outline(significant(text)))
+}
 
 pub fn Conversation.new(
   model: Model,
   switch_penalty: SwitchPenalty = default_switch_penalty,
 ) -> Conversation {
   claim result.received() == 0 and result.covered() == 0 and result.ended() == []
-  claim result.language_count() == model.languages.size and result.current_label() is none
+  claim result.made_with() == (model, switch_penalty) and result.current_label() is none
   claim result.history() == []
 
   Conversation {
@@ -114,13 +129,14 @@ pub fn Conversation.new(
     switch_penalty,
     message: Message.new(model.tables.value, switch_penalty),
     finished: Tally.new(),
+    model: proof_only(model),
   }
 }
 
 // Takes the next bytes of the message, which may stop inside a character. Returns the spans that
 // have now ended, which are final.
 pub fn Conversation.push(edit self, chunk: [u8]) -> List<Span> {
-  claim @text() == (old self).text() + chunk
+  claim @text() == (old self).text() + chunk and @made_with() == (old self).made_with()
   claim @ended() == (old self).ended() + result and @history() == (old self).history()
   claim covers(result, (old self).covered(), @covered())
 
@@ -141,8 +157,8 @@ pub fn Conversation.finish(edit self) -> Report {
   spec text = (old self).text()
   spec all = (old self).ended() + result.spans
 
-  claim covers(result.spans, (old self).covered(), text.size) and covers(all, 0, text.size)
-  claim divide_letters(all, letter_starts(text)) and are_labeled(all, @language_count())
+  claim covers(result.spans, (old self).covered(), text.size)
+  claim are_spans_of(all, text, @made_with()) and @made_with() == (old self).made_with()
   claim if (old self).current_label() is some(label) { result.spans.first()?.label == label }
   claim @current_label() is none
   claim @received() == 0 and @covered() == 0 and @ended() == []
@@ -170,9 +186,7 @@ pub fn Model.label(
   text: [u8],
   switch_penalty: SwitchPenalty = default_switch_penalty,
 ) -> Report {
-  claim covers(result.spans, 0, text.size)
-  claim divide_letters(result.spans, letter_starts(text))
-  claim are_labeled(result.spans, @languages.size)
+  claim are_spans_of(result.spans, text, (self, switch_penalty))
   claim are_shares_of(result.shares, result.spans)
   claim adds_up(result.shares) and are_fair(result.shares)
 

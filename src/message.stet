@@ -1,10 +1,14 @@
 // The state of one message: its words go from the reader, through the search, into spans.
-import ./reading { letter_starts }
+part proofs/message
+
+import ./outline { Settings }
+import ./reading { letter_starts, significant }
 import ./search { Age, Search, SwitchPenalty, delay }
 import ./shares { Tally }
-import ./spans { Label, OpenSpan, Span, are_labeled, covers, divide_letters }
+import ./spans { Label, OpenSpan, Span, are_labeled, covers, divide_letters, runs_of }
+import ./spelling { Scored }
 import ./tables { Lane, Tables, unknown_lane }
-import ./words { Reader, Word, are_word_costs }
+import ./words { Reader, Word, are_word_costs, unplaced }
 
 const window = delay + 1
 
@@ -19,48 +23,21 @@ pub type Message {
   waiting: [Waiting; window],  // Word i is at i % window.
   open: OpenSpan,
   pub readonly tally: Tally,  // The letters of the spans that have ended.
+  pub readonly settings: ProofOnly<Settings>,
 }
 
 // Holds between calls, if the message is always given the same tables.
 pub spec fn Message.is_sound(self, tables: Tables) -> Bool {
   @reader.is_sound(tables)
-    and @search.languages == tables.languages
+    and @settings.tables == tables
+    and @scored() == @reader.spelling(tables).words
     and @reader.letters_given() == letters_in(@given)
     and @has_decided(max(@words - delay, 0), @starts())
 }
 
-spec fn Message.starts(self) -> [Int] { letter_starts(@text()) }
-spec fn Message.labels(self) -> [Label] { @open.labels() }
-
-// This many of the words are in spans, and the rest are waiting.
-spec fn Message.has_decided(self, count: Int, starts: [Int]) -> Bool {
-  @words == @given.size
-    and max(@words - window, 0) <= count <= @words
-    and are_placed(@given, starts)
-    and are_waiting(@waiting, @given)
-    and @open.fits(starts, @search.languages)
-    and @tally.counted == @ended()
-    and @open.letters_so_far() == letters_in(@given[..count])
-}
-
-spec fn letters_in(given: [Word]) -> Int { given.sum(word => word.letters) }
-
-spec fn are_placed(given: [Word], starts: [Int]) -> Bool {
-  every i in 0..given.size {
-    given[i].letters > 0
-      and starts.get(letters_in(given[..i])) == given[i].start
-      and letters_in(given[..i + 1]) <= starts.size
-  }
-}
-
-spec fn are_waiting(waiting: [Waiting; window], given: [Word]) -> Bool {
-  every i in max(given.size - window, 0)..given.size {
-    waiting[i % window] == Waiting { start: given[i].start, letters: given[i].letters }
-  }
-}
-
 pub fn Message.new(tables: Tables, penalty: SwitchPenalty) -> Message {
   claim result.is_sound(tables) and result.text() == [] and result.ended() == []
+  claim result.settings == Settings { tables, penalty }
 
   Message {
     reader: Reader.new(),
@@ -70,6 +47,7 @@ pub fn Message.new(tables: Tables, penalty: SwitchPenalty) -> Message {
     waiting: [Waiting { start: 0, letters: 0 }; window],
     open: OpenSpan.new(),
     tally: Tally.new(),
+    settings: proof_only(Settings { tables, penalty }),
   }
 }
 
@@ -100,6 +78,7 @@ pub simd fn Message.push(edit self, tables: Tables, chunk: [u8]) -> List<Span> {
     @add(word, edit ended)
   }
 
+  proof spans.rest_covers((old self).ended(), ended, (old self).covered(), @covered())
   ended
 }
 
@@ -110,6 +89,8 @@ pub simd fn Message.finish(edit self, tables: Tables) -> List<Span> {
   claim covers((old self).ended() + result, 0, (old self).text().size)
   claim divide_letters((old self).ended() + result, letter_starts((old self).text()))
   claim are_labeled((old self).ended() + result, tables.languages)
+  claim (old self).text() == []
+    or runs_of((old self).ended() + result) == @settings.outline(significant((old self).text()))
   claim @tally.counted == (old self).ended() + result
   claim if (old self).current_label() is some(label) { result.first()?.label == label }
 
@@ -126,10 +107,16 @@ pub simd fn Message.finish(edit self, tables: Tables) -> List<Span> {
   proof reading.letters_rise(@text())
   proof spans.starts_before_the_next_letter(@open, @starts(), @text().size)
   prove @given[..@words] == @given
-  if @reader.decoder.size != @open.start {
-    @end_span(@open.up_to(@reader.decoder.size), edit ended)
+  size = @reader.decoder.size
+  if size != @open.start {
+    last = @open.up_to(size)
+    proof spans.last_span_completes(@open, last, @starts(), tables.languages)
+    @end_span(last, edit ended)
+    prove (old self).ended() + ended == @ended() + [last]
   }
 
+  proof spans.rest_covers((old self).ended(), ended, (old self).covered(), size)
+  prove @labels().is_prefix_of(((old self).ended() + ended).map(span => span.label))
   ended
 }
 
@@ -141,13 +128,18 @@ inline fn Message.add(edit self, word: Word, edit ended: List<Span>) {
   proved require word.letters > 0 and @starts().get(letters_in(@given)) == word.start
   proved require letters_in(@given) + word.letters <= @starts().size
   claim @has_decided(max(@words - delay, 0), @starts()) and @given == old @given + [word]
+  claim @scored() == (old self).scored() + unplaced(word)
   claim (old self).ended().is_prefix_of(@ended()) and (old self).labels().is_prefix_of(@labels())
   claim ended == old ended + @ended()[(old self).ended().size..]
 
+  spec before = @scored()
+  proof outline.one_more_word(@settings, before, unplaced(word)[0], max(@words - delay, 0))
   @search.step(word.costs)
   @waiting[@words % window] = Waiting { start: word.start, letters: word.letters }
   @words += 1
   @given = proof_only(@given + [word])
+  prove @scored() == before + unplaced(word) and @scored()[..before.size] == before
+  prove @search == @settings.searched(@scored()) by { unfold @settings.searched(@scored()) }
   if @words > delay { @decide(delay, edit ended) }
 }
 
@@ -159,6 +151,8 @@ inline fn Message.decide(edit self, age: Age, edit ended: List<Span>) {
 
   proof reading.letters_rise(@text())
   proof spans.starts_before_the_next_letter(@open, @starts(), @text().size)
+  proof unfold @settings.runs(@scored(), @words - age)
+  prove @scored()[..@words] == @scored()
   word = @waiting[(@words - 1 - age) % window]
   if @open.add(word.start, word.letters, label_of(@search.label(age))) is some(span) {
     @end_span(span, edit ended)
@@ -172,6 +166,6 @@ fn Message.end_span(edit self, span: Span, edit ended: List<Span>) {
   ended.push(span)
 }
 
-fn label_of(lane: Lane) -> Label {
+pub fn label_of(lane: Lane) -> Label {
   if lane == unknown_lane { :unknown } else { :language(lane - 1) }
 }

@@ -46,6 +46,22 @@ pub spec fn divide_letters(spans: [Span], starts: [Int]) -> Bool {
   letters_in(spans) == starts.size and end_at_letters(spans[..spans.size - 1], starts)
 }
 
+// A span without its offsets.
+pub spec data Run { label: Label, letters: Int }
+
+pub spec fn runs_of(spans: [Span]) -> List<Run> {
+  spans.map(span => Run { label: span.label, letters: span.letters })
+}
+
+// A word joins the last run, unless that has letters and another label.
+pub spec fn extended(runs: [Run], letters: Int, label: Label) -> List<Run> {
+  require runs.size > 0
+
+  last = runs[runs.size - 1]
+  if last.letters > 0 and last.label != label { return runs + [Run { label, letters }] }
+  runs[..runs.size - 1] + [Run { label, letters: last.letters + letters }]
+}
+
 // The span that's still growing. Its `letters` are 0 until the first word comes.
 pub type OpenSpan {
   pub readonly start: Int,
@@ -59,6 +75,10 @@ pub type OpenSpan {
 // The label of each span so far, including this one once it has a word.
 pub spec fn OpenSpan.labels(self) -> List<Label> {
   @earlier.map(span => span.label) + if @letters > 0 { [@label] } else { [] }
+}
+
+pub spec fn OpenSpan.runs(self) -> List<Run> {
+  runs_of(@earlier) + [Run { label: @label, letters: @letters }]
 }
 
 pub spec fn OpenSpan.letters_so_far(self) -> Int { letters_in(@earlier) + @letters }
@@ -79,6 +99,7 @@ pub inline fn OpenSpan.add(edit self, start: Int, letters: Int, label: Label) ->
   proved require letters > 0 and (@letters == 0 or @start < start)
   claim @letters_so_far() == (old self).letters_so_far() + letters
   claim @earlier == if result is some(span) { old @earlier + [span] } else { old @earlier }
+  claim @runs() == extended((old self).runs(), letters, label)
   claim (old self).labels().is_prefix_of(@labels())
 
   if label != @label and @letters > 0 {

@@ -83,3 +83,23 @@ pub proof fn pieces_are_text(found: [Span], text: [u8]) {
     utf8_part(text, found[i].start, found[i].end)
   }
 }
+
+pub proof fn rest_covers(front: [Span], rest: [Span], middle: Int, end: Int) {
+  require covers(front, 0, middle), covers(front + rest, 0, end)
+  claim covers(rest, middle, end)
+
+  prove every i in 0..rest.size { rest[i] == (front + rest)[front.size + i] }
+}
+
+pub proof fn last_span_completes(open: OpenSpan, last: Span, starts: [Int], languages: Int) {
+  spec all = open.earlier + [last]
+
+  require open.fits(starts, languages), open.letters_so_far() == starts.size
+  require open.start < last.end, last == open.up_to(last.end)
+
+  claim covers(all, 0, last.end) and divide_letters(all, starts) and are_labeled(all, languages)
+  claim runs_of(all) == open.runs()
+  claim open.labels().is_prefix_of(all.map(span => span.label))
+
+  prove all[..all.size - 1] == open.earlier
+}
