@@ -1,10 +1,10 @@
 // Laws about whole messages, worded from the side of the people who rely on them. This file is only
 // here for its proofs, and users can't import it.
-import ./spotter { Conversation, Report, Span, are_spans_of }
+import ./spotter { Conversation, Model, Report, Span, SwitchPenalty, are_spans_of }
 import ./src/characters { kind }
 import ./src/reading { letter_starts }
 import ./src/shares { are_shares_of }
-import ./src/spans
+import ./src/spans { runs_of }
 
 // Sends one message, cut anywhere by `cuts`, and gathers its spans.
 pub fn send(edit conversation: Conversation, text: [u8], cuts: [Size]) -> Report {
@@ -49,4 +49,47 @@ pub fn send(edit conversation: Conversation, text: [u8], cuts: [Size]) -> Report
   proof spans.letters_are_counted(all, text)
   proof if is_utf8(text) { spans.pieces_are_text(all, text) }
   Report { spans: all, shares: report.shares }
+}
+
+// However the network cuts a message, and whatever was sent before, it gets the same spans.
+pub fn chunks_change_nothing(
+  edit a: Conversation,
+  edit b: Conversation,
+  text: [u8],
+  cuts: [Size],
+) -> Bool {
+  proved require a.text() == [] and a.ended() == [] and b.text() == [] and b.ended() == []
+  proved require a.made_with() == b.made_with()
+  claim result
+
+  whole = send(edit a, text, []).spans
+  in_chunks = send(edit b, text, cuts).spans
+  proof spans.runs_decide_spans(whole, in_chunks, letter_starts(text), text.size)
+  whole == in_chunks
+}
+
+// Adding or removing a digit or a punctuation mark, at any place between two characters,
+// leaves each span with the label and the letters that it had.
+pub fn digits_and_punctuation_change_nothing(
+  model: Model,
+  penalty: SwitchPenalty,
+  before: Str,
+  filler: Char,
+  after: Str,
+) -> ProofOnly<Bool> {
+  proved require kind(filler) is :skipped
+  proved require before.size + after.size > 0
+  claim result
+
+  bare = model.label("{before}{after}", penalty).spans
+  filled = model.label("{before}{filler}{after}", penalty).spans
+  proof if after.size > 0 { utf8_rest(after) }
+  proof reading.skipped_is_ignored(before, filler, after)
+  proof_only(runs_of(bare) == runs_of(filled))
+}
+
+// For other scripts, a test tries every character.
+pub proof fn ascii_digits_and_punctuation_are_skipped(c: Char) {
+  require c is '!'..='~', c is not 'a'..='z' | 'A'..='Z'
+  claim kind(c) is :skipped
 }

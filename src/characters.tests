@@ -26,19 +26,35 @@ test "a letter is scored as the UTF-8 of its folded form" (c: Char) {
 
 expect folded('Š').bytes() == "š".bytes
 
-// The planes that are left out hold only ideographs, tags and private or unassigned characters.
-test "in all of the first two planes, no word can begin inside a character" {
+// The proofs take `kind` as given. This test and the next tie it to Unicode, for every character.
+test "no word can begin inside a character" {
   set_time_limit(120s)
-  for code in 0..0x2_0000 {
+  plane = each(0..17)
+  for code in plane * 0x1_0000..(plane + 1) * 0x1_0000 {
     c = Char.of(u32(code)) else continue
     if kind(c) is :letter {
       expect starts_anew(c)
     } else {
       expect unicode.grapheme_count("{c}a") == if kind(c) is :prefix { 1 } else { 2 }
     }
-
-    if unicode.is_digit(c) or unicode.is_punctuation_or_symbol(c) { expect kind(c) == :skipped }
   }
+}
+
+test "digits and punctuation are skipped, spaces are spaces, and letters count" {
+  set_time_limit(120s)
+  var uncounted = List<Char>()
+  for code in 0..0x11_0000 {
+    c = Char.of(u32(code)) else continue
+    if unicode.is_digit(c) or unicode.is_punctuation_or_symbol(c) { expect kind(c) == :skipped }
+    expect (kind(c) is :space) == c.is_space()
+    if kind(c) is :letter {
+      expect unicode.is_letter(c)
+    } else if unicode.is_letter(c) {
+      uncounted.push(c)
+    }
+  }
+
+  expect uncounted == ['\u{e33}', '\u{eb3}', '\u{2139}', '\u{ff9e}', '\u{ff9f}']
 }
 
 fn starts_anew(letter: Char) -> Bool {

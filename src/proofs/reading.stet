@@ -115,3 +115,54 @@ pub proof fn letters_start_whole(text: [u8]) {
     if next_start(text[..end]) < end { stays_whole(text, end, next_start(text[..end])) }
   }
 }
+
+// No character has bytes on both sides of the join.
+proof fn joined(a: [u8], b: [u8]) {
+  require not is_continuation_byte(b, 0)
+  decreases b.size
+  claim significant(a + b) == significant(a) + significant(b)
+
+  unfold significant(b)
+  if b.size > 0 {
+    joined(a, b[..b.size - 1])
+    unfold significant(a + b)
+    prove (a + b)[..a.size + b.size - 1] == a + b[..b.size - 1]
+    prove last_character(a + b) == last_character(b)
+  } else {
+    prove a + b == a
+  }
+}
+
+proof fn encoded(c: Char) {
+  claim last_character(utf8_of(Int(c))) == c and utf8_of(Int(c)).size == c.utf8_size()
+  claim not is_continuation_byte(utf8_of(Int(c)), 0)
+}
+
+proof fn skipped_adds_nothing(text: [u8], c: Char, end: Int) {
+  require last_character(text) == c, text.size == c.utf8_size(), kind(c) is :skipped
+  require 0 <= end <= text.size
+  decreases end
+  claim significant(text[..end]) == []
+
+  unfold significant(text[..end])
+  if end > 0 {
+    skipped_adds_nothing(text, c, end - 1)
+    prove text[..end][..end - 1] == text[..end - 1]
+    if end < text.size { nothing_ends_inside(text, c, end) } else { prove text[..end] == text }
+  }
+}
+
+pub proof fn skipped_is_ignored(before: [u8], c: Char, after: [u8]) {
+  spec filler = utf8_of(Int(c))
+
+  require kind(c) is :skipped, not is_continuation_byte(after, 0)
+
+  claim significant(before + filler + after) == significant(before + after)
+
+  encoded(c)
+  skipped_adds_nothing(filler, c, filler.size)
+  prove filler[..filler.size] == filler
+  joined(before, filler)
+  joined(before + filler, after)
+  joined(before, after)
+}

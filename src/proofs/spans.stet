@@ -103,3 +103,29 @@ pub proof fn last_span_completes(open: OpenSpan, last: Span, starts: [Int], lang
 
   prove all[..all.size - 1] == open.earlier
 }
+
+pub proof fn runs_decide_spans(a: [Span], b: [Span], starts: [Int], size: Int) {
+  require covers(a, 0, size),
+    covers(b, 0, size),
+    divide_letters(a, starts),
+    divide_letters(b, starts)
+  require size == 0 or runs_of(a) == runs_of(b)
+  claim a == b
+
+  prove every i in 0..a.size { a[i].end > 0 }
+  prove every i in 0..b.size { b[i].end > 0 }
+  prove a.size == b.size
+  prove every i in 0..a.size { a[i].letters == b[i].letters and a[i].label == b[i].label } by {
+    prove runs_of(a)[i] == runs_of(b)[i]
+  }
+
+  prove every i in 0..a.size + 1 { letters_in(a[..i]) == letters_in(b[..i]) }
+  prove every i in 0..a.size { a[i].end == b[i].end } by {
+    if i < a.size - 1 {
+      prove a[..a.size - 1][..i + 1] == a[..i + 1] and b[..b.size - 1][..i + 1] == b[..i + 1]
+      prove a[..a.size - 1][i] == a[i] and b[..b.size - 1][i] == b[i]
+    }
+  }
+
+  prove every i in 0..a.size { a[i].start == b[i].start }
+}
