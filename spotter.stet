@@ -5,6 +5,7 @@
 
 pub module
 
+import ./src/decoder { max_size }
 import ./src/message { Message }
 import ./src/outline { Settings }
 import ./src/reading { letter_starts, significant }
@@ -83,8 +84,10 @@ pub type Conversation {
   switch_penalty: SwitchPenalty,
   message: Message,
   finished: Tally,  // The letters of the messages that have ended.
+  size: Int,        // The bytes of all the messages so far.
   model: ProofOnly<Model>,
 }
+  claim @finished.letters() + @message.text().size <= @size <= max_size
   claim @message.is_sound(@tables.value)
   claim @message.settings.penalty == @switch_penalty and @model.tables.value == @tables.value
 
@@ -122,13 +125,15 @@ pub fn Conversation.new(
 ) -> Conversation {
   claim result.received() == 0 and result.covered() == 0 and result.ended() == []
   claim result.made_with() == (model, switch_penalty) and result.current_label() is none
-  claim result.history() == []
+  claim result.history() == [] and result.size == 0
+  claim never panics
 
   Conversation {
     tables: model.tables,
     switch_penalty,
     message: Message.new(model.tables.value, switch_penalty),
     finished: Tally.new(),
+    size: 0,
     model: proof_only(model),
   }
 }
@@ -145,7 +150,20 @@ pub fn Conversation.push(edit self, chunk: [u8]) -> List<Span> {
     label == if result.first() is some(next) { next.label } else { @current_label() }
   }
 
+  claim @size == old @size + chunk.size
+  claim never panics except [too_long]
+  claim terminates
+
+  if chunk.size > max_size - @size { too_long(@size, chunk.size) }
+  @size += chunk.size
   @message.push(@tables.value, chunk)
+}
+
+// At 100 MB a second, this takes over twenty years.
+fn too_long(size: Int, more: Int) -> never {
+  proved require size + more > 1 << 56
+
+  panic("a conversation of {size} bytes can't count {more} more")
 }
 
 // The label of the next span to be returned, once that's decided. With this, a long message can be
@@ -163,7 +181,9 @@ pub fn Conversation.finish(edit self) -> Report {
   claim @current_label() is none
   claim @received() == 0 and @covered() == 0 and @ended() == []
   claim are_shares_of(result.shares, all) and adds_up(result.shares) and are_fair(result.shares)
-  claim @history() == (old self).history() + all
+  claim @history() == (old self).history() + all and @size == old @size
+  claim never panics
+  claim terminates
 
   rest = @message.finish(@tables.value)
   report = Report { spans: rest, shares: @message.tally.shares() }
@@ -176,6 +196,8 @@ pub fn Conversation.finish(edit self) -> Report {
 pub fn Conversation.shares(self) -> List<Share> {
   claim are_shares_of(result, @history()) and are_fair(result)
   claim adds_up(result) and result.size == @finished.label_count()
+  claim never panics
+  claim terminates
 
   @finished.shares()
 }
@@ -189,6 +211,8 @@ pub fn Model.label(
   claim are_spans_of(result.spans, text, (self, switch_penalty))
   claim are_shares_of(result.shares, result.spans)
   claim adds_up(result.shares) and are_fair(result.shares)
+  claim never panics except [too_long]
+  claim terminates
 
   var conversation = Conversation.new(self, switch_penalty)
   first = conversation.push(text)

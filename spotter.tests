@@ -89,3 +89,10 @@ test "samples that can't make a model are refused" {
   expect Model.train([one("unknown", "aba")]) fails :reserved_name
   expect Model.train(List.filled_by(12, i => one("{i}", "aba"))) fails :too_many_languages
 }
+
+test "a conversation can be filled to its last byte" {
+  var conversation = Conversation.new(train(languages[..2]))
+  conversation.size = max_size - 3
+  expect conversation.push("a b") == []
+  expect conversation.finish().shares == [Share { label: :unknown, letters: 2, percent: 100 }]
+}

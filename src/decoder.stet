@@ -2,6 +2,9 @@
 import ./characters { Kind, kind }
 import ./reading { last_character, next_start }
 
+// The most bytes in a conversation. A hundred times this fits in an Int, as a percentage needs.
+pub const max_size = 1 << 56
+
 // `start` is moved back over any prefix signs, since a reader sees them as part of what follows.
 pub data Character { value: Char, kind: Kind, start: Int }
 
@@ -32,6 +35,7 @@ pub fn Decoder.new() -> Decoder { Decoder {} }
 
 // Takes any byte, and returns the character that it completes.
 pub inline fn Decoder.read(edit self, byte: u8) -> Character? {
+  proved require @size < max_size
   claim @text == old @text + [byte]
   claim result?.value == last_character(@text)
   claim if result is some(c) {
@@ -51,6 +55,7 @@ pub inline fn Decoder.read(edit self, byte: u8) -> Character? {
 // Takes a run of ASCII, and returns where its first character begins.
 pub inline fn Decoder.read_ascii(edit self, run: [u8]) -> Int {
   proved require every byte in run { byte < 0x80 }
+  proved require @size + run.size <= max_size
   claim @text == old @text + run
   claim result == next_start(old @text)
 

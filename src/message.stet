@@ -1,6 +1,7 @@
 // The state of one message: its words go from the reader, through the search, into spans.
 part proofs/message
 
+import ./decoder { max_size }
 import ./outline { Settings }
 import ./reading { letter_starts, significant }
 import ./search { Age, Search, SwitchPenalty, delay }
@@ -58,7 +59,7 @@ pub spec fn Message.covered(self) -> Int { @open.start }
 
 // Returns the spans that end because of this chunk.
 pub simd fn Message.push(edit self, tables: Tables, chunk: [u8]) -> List<Span> {
-  proved require @is_sound(tables)
+  proved require @is_sound(tables) and @text().size + chunk.size <= max_size
   claim @is_sound(tables)
   claim @text() == (old self).text() + chunk
   claim @ended() == (old self).ended() + result
@@ -66,6 +67,9 @@ pub simd fn Message.push(edit self, tables: Tables, chunk: [u8]) -> List<Span> {
   claim if (old self).current_label() is some(label) {
     label == if result.first() is some(next) { next.label } else { @current_label() }
   }
+
+  claim never panics
+  claim terminates
 
   var ended = List<Span>(), at: Size = 0
   while @reader.next(tables, chunk, edit at) is some(word) {
@@ -84,7 +88,7 @@ pub simd fn Message.push(edit self, tables: Tables, chunk: [u8]) -> List<Span> {
 
 // Returns the rest of the spans. The Message is of no more use afterward.
 pub simd fn Message.finish(edit self, tables: Tables) -> List<Span> {
-  proved require @is_sound(tables)
+  proved require @is_sound(tables) and @text().size <= max_size
   claim covers(result, (old self).covered(), (old self).text().size)
   claim covers((old self).ended() + result, 0, (old self).text().size)
   claim divide_letters((old self).ended() + result, letter_starts((old self).text()))
@@ -93,6 +97,8 @@ pub simd fn Message.finish(edit self, tables: Tables) -> List<Span> {
     or runs_of((old self).ended() + result) == @settings.outline(significant((old self).text()))
   claim @tally.counted == (old self).ended() + result
   claim if (old self).current_label() is some(label) { result.first()?.label == label }
+  claim never panics
+  claim terminates
 
   var ended = List<Span>()
   if @reader.finish(tables) is some(word) { @add(word, edit ended) }
@@ -104,20 +110,36 @@ pub simd fn Message.finish(edit self, tables: Tables) -> List<Span> {
     @decide(age, edit ended)
   }
 
+  prove @given[..@words] == @given and @open.letters_so_far() == @starts().size
+  @end_last_span(edit ended, proof_only((old self).ended()))
+  proof spans.rest_covers((old self).ended(), ended, (old self).covered(), @text().size)
+  proof spans.next_has_the_label(old @open, @labels(), ended)
+  ended
+}
+
+// `returned` has the spans that came before those in `ended`.
+inline fn Message.end_last_span(
+  edit self,
+  edit ended: List<Span>,
+  returned: ProofOnly<List<Span>>,
+) {
+  proved require @open.fits(@starts(), @search.languages) and @text().size <= max_size
+  proved require @open.letters_so_far() == @starts().size
+  proved require @tally.counted == @ended() == returned + ended
+  claim @tally.counted == returned + ended
+  claim covers(@tally.counted, 0, @text().size) and divide_letters(@tally.counted, @starts())
+  claim are_labeled(@tally.counted, @search.languages)
+  claim @text() == [] or runs_of(@tally.counted) == @open.runs()
+  claim @labels().is_prefix_of(@tally.counted.map(span => span.label))
+  claim never panics
+
   proof reading.letters_rise(@text())
   proof spans.starts_before_the_next_letter(@open, @starts(), @text().size)
-  prove @given[..@words] == @given
-  size = @reader.decoder.size
-  if size != @open.start {
-    last = @open.up_to(size)
-    proof spans.last_span_completes(@open, last, @starts(), tables.languages)
-    @end_span(last, edit ended)
-    prove (old self).ended() + ended == @ended() + [last]
-  }
-
-  proof spans.rest_covers((old self).ended(), ended, (old self).covered(), size)
-  prove @labels().is_prefix_of(((old self).ended() + ended).map(span => span.label))
-  ended
+  if @reader.decoder.size == @open.start { return }
+  last = @open.up_to(@reader.decoder.size)
+  proof spans.last_span_completes(@open, last, @starts(), @search.languages)
+  prove returned + (ended + [last]) == @ended() + [last]
+  @end_span(last, edit ended)
 }
 
 pub fn Message.current_label(self) -> Label? { @open.decided_label() }
@@ -126,12 +148,15 @@ inline fn Message.add(edit self, word: Word, edit ended: List<Span>) {
   proved require are_word_costs(word.costs, @search.languages)
   proved require @has_decided(max(@words - delay, 0), @starts())
   proved require word.letters > 0 and @starts().get(letters_in(@given)) == word.start
-  proved require letters_in(@given) + word.letters <= @starts().size
+  proved require letters_in(@given) + word.letters <= @starts().size <= max_size
   claim @has_decided(max(@words - delay, 0), @starts()) and @given == old @given + [word]
   claim @scored() == (old self).scored() + unplaced(word)
   claim (old self).ended().is_prefix_of(@ended()) and (old self).labels().is_prefix_of(@labels())
   claim ended == old ended + @ended()[(old self).ended().size..]
+  claim never panics
+  claim terminates
 
+  prove @words <= letters_in(@given)
   spec before = @scored()
   proof outline.one_more_word(@settings, before, unplaced(word)[0], max(@words - delay, 0))
   @search.step(word.costs)
@@ -145,9 +170,12 @@ inline fn Message.add(edit self, word: Word, edit ended: List<Span>) {
 
 inline fn Message.decide(edit self, age: Age, edit ended: List<Span>) {
   proved require age < @words and @has_decided(@words - 1 - age, @starts())
+  proved require @starts().size <= max_size
   claim @has_decided(@words - age, @starts())
   claim (old self).ended().is_prefix_of(@ended()) and (old self).labels().is_prefix_of(@labels())
   claim ended == old ended + @ended()[(old self).ended().size..]
+  claim never panics
+  claim terminates
 
   proof reading.letters_rise(@text())
   proof spans.starts_before_the_next_letter(@open, @starts(), @text().size)
@@ -161,6 +189,7 @@ inline fn Message.decide(edit self, age: Age, edit ended: List<Span>) {
 
 fn Message.end_span(edit self, span: Span, edit ended: List<Span>) {
   proved require span.letters >= 0 and spans.is_label(span.label, @search.languages)
+  proved require @tally.letters() + span.letters <= max_size
 
   @tally.add(span)
   ended.push(span)

@@ -40,6 +40,7 @@ pub spec fn letter_starts(text: [u8]) -> List<Int> {
   opaque
 
   decreases text.size
+  claim result.size <= text.size
 
   if text.size == 0 { return [] }
   before = letter_starts(text[..text.size - 1])

@@ -1,7 +1,8 @@
 // Counts the letters under each label, and turns them into shares.
 part proofs/shares
 
-import ./spans { Label, Span, is_label }
+import ./decoder { max_size }
+import ./spans { Label, Span, is_label, letters_in }
 import ./tables { max_languages }
 
 // How much of a text has this label. A tiny share may round to 0 percent.
@@ -54,6 +55,10 @@ pub type Tally {
   claim every span in @counted { span.letters >= 0 and is_label(span.label, max_languages) }
   claim @unknown == letters_under(@counted, :unknown)
   claim every i in 0..max_languages { @languages[i] == letters_under(@counted, :language(i)) }
+  claim @unknown + @languages.sum() == @letters() <= max_size
+  claim 0 <= @unknown <= @letters() and every each in @languages { 0 <= each <= @letters() }
+
+pub spec fn Tally.letters(self) -> Int { letters_in(@counted) }
 
 pub fn Tally.new() -> Tally {
   claim result.counted == []
@@ -63,7 +68,9 @@ pub fn Tally.new() -> Tally {
 
 pub fn Tally.add(edit self, span: Span) {
   proved require span.letters >= 0 and is_label(span.label, max_languages)
+  proved require @letters() + span.letters <= max_size
   claim @counted == old @counted + [span]
+  claim never panics
 
   match span.label {
     :unknown => @unknown += span.letters
@@ -74,7 +81,9 @@ pub fn Tally.add(edit self, span: Span) {
 }
 
 pub fn Tally.add_all(edit self, other: Tally) {
+  proved require @letters() + other.letters() <= max_size
   claim @counted == old @counted + other.counted
+  claim never panics
 
   @unknown += other.unknown
   for i, letters in other.languages { @languages[i] += letters }
@@ -90,6 +99,8 @@ pub spec fn Tally.label_count(self) -> Int {
 pub fn Tally.shares(self) -> List<Share> {
   claim are_shares_of(result, @counted) and adds_up(result) and are_fair(result)
   claim result.size == @label_count()
+  claim never panics
+  claim terminates
 
   var shares = List<Share>()
   for i, letters in @languages {
@@ -103,6 +114,7 @@ pub fn Tally.shares(self) -> List<Share> {
       }
     }
 
+    invariant shares.sum(share => share.letters) == @languages[..i].sum()
     invariant are_distinct(shares) and shares.size == @languages[..i].count(each => each > 0)
 
     if letters > 0 {
@@ -127,10 +139,13 @@ pub fn Tally.shares(self) -> List<Share> {
 // Rounds each percentage down, and gives the points that are left to those that lost most by it.
 fn apportion(edit shares: [Share]) {
   require shares.size > 0, every share in shares { share.letters > 0 }
+  proved require shares.sum(share => share.letters) <= max_size
   claim shares.sum(share => share.percent) == 100
   claim differ_only_in_percent(shares, old shares)
   claim shares.sum(share => share.letters) == (old shares).sum(share => share.letters)
   claim are_rounded(shares, shares.sum(share => share.letters))
+  claim never panics
+  claim terminates
 
   total = shares.sum(share => share.letters)
   var given = 0

@@ -34,3 +34,8 @@ test "percentages make 100, and each is within a point" (
   expect shares.all(share => (share.percent * total - 100 * share.letters).abs() < total)
   expect shares.map(share => -share.percent).is_sorted()
 }
+
+test "the most letters that a conversation can have are still shared out" {
+  expect percents([1, max_size - 1]) == [(:language(0), 100), (:unknown, 0)]
+  expect percents([max_size / 4, max_size / 4 * 3]) == [(:language(0), 75), (:unknown, 25)]
+}

@@ -1,7 +1,7 @@
 // Turns the bytes of a message, in chunks that may be cut anywhere, into scored words.
 import unicode
 import ./characters
-import ./decoder { Decoder }
+import ./decoder { Decoder, max_size }
 import ./reading { letter_starts, significant }
 import ./spelling { Scored, Spelling, context_after, cost, costs_of, spelled, words_of }
 import ./tables { Context, Row, Tables, advance, lanes, word_start }
@@ -93,10 +93,12 @@ pub fn Reader.new() -> Reader { Reader {} }
 // Reads from `at` to the end of the next word. Returns none if the chunk runs out first.
 pub inline fn Reader.next(edit self, tables: Tables, chunk: [u8], edit at: Size) -> Word? {
   require at <= chunk.size
-  proved require @is_sound(tables)
+  proved require @is_sound(tables) and @text().size + chunk.size - at <= max_size
   claim @follows(old self, result, tables)
   claim old at <= at <= chunk.size and @text() == (old self).text() + chunk[old at..at]
   claim if result is none { at == chunk.size } else { at > old at }
+  claim never panics
+  claim terminates
   claim never allocates
 
   while at < chunk.size {
@@ -138,9 +140,11 @@ pub fn Reader.finish(edit self, tables: Tables) -> Word? {
 // This is the hot loop. It does for a run of ASCII letters what `add` does for any letter.
 inline fn Reader.read_ascii_letters(edit self, tables: Tables, chunk: [u8], edit at: Size) {
   proved require @is_sound(tables) and @scored < long_word and at < chunk.size
-  proved require chunk[at].is_letter()
+  proved require chunk[at].is_letter() and @text().size + chunk.size - at <= max_size
   claim @follows(old self, none, tables)
   claim old at <= at <= chunk.size and @text() == (old self).text() + chunk[old at..at]
+  claim never panics
+  claim terminates
 
   from = at
   end = min(chunk.size, from + long_word - @scored)
@@ -175,9 +179,11 @@ inline fn Reader.read_ascii_letters(edit self, tables: Tables, chunk: [u8], edit
 
 // Takes any byte.
 inline fn Reader.read_other(edit self, tables: Tables, byte: u8) -> Word? {
-  proved require @is_sound(tables)
+  proved require @is_sound(tables) and @text().size < max_size
   claim @follows(old self, result, tables)
   claim @text() == (old self).text() + [byte]
+  claim never panics
+  claim terminates
 
   proof reading.one_more_byte(@text(), byte)
   proof spelling.one_more_byte(tables, @text(), byte)

@@ -129,3 +129,11 @@ pub proof fn runs_decide_spans(a: [Span], b: [Span], starts: [Int], size: Int) {
 
   prove every i in 0..a.size { a[i].start == b[i].start }
 }
+
+pub proof fn next_has_the_label(open: OpenSpan, later: [Label], rest: [Span]) {
+  spec all = (open.earlier + rest).map(span => span.label)
+
+  require open.labels().is_prefix_of(later), later.is_prefix_of(all)
+
+  claim if open.decided_label() is some(label) { rest.first()?.label == label }
+}
