@@ -96,3 +96,18 @@ test "a conversation can be filled to its last byte" {
   expect conversation.push("a b") == []
   expect conversation.finish().shares == [Share { label: :unknown, letters: 2, percent: 100 }]
 }
+
+test "any sample that has a letter makes a model" (first: Text, second: Text) {
+  model = Model.train([one("A", first + " a"), one("B", "b " + second)])
+  expect model.label(second + " a").spans
+    .all(span => ["A", "B", "unknown"].has(model.name(span.label)))
+}
+
+test "a sample can mix letters from all over Unicode" {
+  var sample = ""
+  for code in 0..0x3_2000 by 61 {
+    if Char.of(u32(code)) is some(c) { sample.add("{c}{c}{c} ") }
+  }
+
+  expect Model.train([one("All", sample)]).languages == ["All"]
+}

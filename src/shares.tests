@@ -33,6 +33,13 @@ test "percentages make 100, and each is within a point" (
   expect shares.sum(share => share.percent) == if total == 0 { 0 } else { 100 }
   expect shares.all(share => (share.percent * total - 100 * share.letters).abs() < total)
   expect shares.map(share => -share.percent).is_sorted()
+
+  // No share was rounded up in place of one that had a larger remainder.
+  for up in shares.filter(share => share.percent * total > 100 * share.letters) {
+    for down in shares.filter(share => share.percent * total <= 100 * share.letters) {
+      expect 100 * up.letters % total >= 100 * down.letters % total
+    }
+  }
 }
 
 test "the most letters that a conversation can have are still shared out" {
