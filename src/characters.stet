@@ -65,8 +65,6 @@ pub fn can_cut_between(before: Char, letter: Char) -> Bool {
   var pair = Utf8 { buffer: [0; 8], size: 0 }
   pair.add(before)
   pair.add(letter)
-  proof utf8_one(Int(before))
-  proof utf8_push(utf8_of(Int(before)), Int(letter))
   unicode.grapheme_count(pair.bytes().utf8() else panic("two characters are valid UTF-8")) == 2
 }
 

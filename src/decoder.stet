@@ -45,7 +45,6 @@ pub inline fn Decoder.read(edit self, byte: u8) -> Character? {
   spec before = @text
   @size += 1
   @text = proof_only(@text + [byte])
-  prove @text[..@size - 1] == before
   value = try @partial.add(byte, @size - 1, proof_only(before))
   c = Character { value, kind: kind(value), start: @prefixes.move_back(@size - value.utf8_size()) }
   if c.kind is :prefix { @prefixes = Prefixes { start: c.start, end: @size } }

@@ -104,7 +104,6 @@ pub simd fn Message.finish(edit self, tables: Tables) -> List<Span> {
   if @reader.finish(tables) is some(word) { @add(word, edit ended) }
   for age in reverse 0..min(@words, delay) {
     invariant @has_decided(@words - age, @starts())
-    invariant @ended() == (old self).ended() + ended
     invariant (old self).labels().is_prefix_of(@labels())
 
     @decide(age, edit ended)
@@ -134,11 +133,9 @@ inline fn Message.end_last_span(
   claim never panics
 
   proof reading.letters_rise(@text())
-  proof spans.starts_before_the_next_letter(@open, @starts(), @text().size)
   if @reader.decoder.size == @open.start { return }
   last = @open.up_to(@reader.decoder.size)
   proof spans.last_span_completes(@open, last, @starts(), @search.languages)
-  prove returned + (ended + [last]) == @ended() + [last]
   @end_span(last, edit ended)
 }
 

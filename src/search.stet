@@ -169,8 +169,6 @@ fn Search.settle(self) -> Path {
 inline fn with_label(path: Path, age: Age, label: Lane) -> Path {
   claim every other in 0..16 {
     label_in(result, other) == if other == age { label } else { label_in(path, other) }
-  } by {
-    cases age, other
   }
 
   (path & ~(u64(15) << (4 * age))) | (u64(label) << (4 * age))

@@ -126,7 +126,6 @@ pub fn Tally.shares(self) -> List<Share> {
     shares.push(Share { label: :unknown, letters: @unknown, percent: 0 })
   }
 
-  prove @languages[..max_languages] == @languages[..]
   prove shares.size == @label_count()
   prove every span in @counted { span.letters <= letters_under(@counted, span.label) }
   prove are_shares_of(shares, @counted)

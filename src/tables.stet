@@ -162,14 +162,10 @@ pub fn build(languages: [Counts]) -> Tables {
   }
 
   for context in 0..0x1_0000 {
-    invariant every block in blocks { block + alphabet.size <= rows.size }
-
     blocks[context] = u32(alphabet.size * places[context & 0xff])
   }
 
   for context in Set.of(languages.flat_map(counts => counts.after_two.keys())) {
-    invariant every block in blocks { block + alphabet.size <= rows.size }
-
     blocks[context] = u32(rows.size)
     add_block(edit rows, languages, alphabet, context)
   }

@@ -211,11 +211,7 @@ inline fn Reader.add(edit self, tables: Tables, c: Char) {
   claim @is_scored(tables) and @bytes == old @bytes + utf8_of(Int(unicode.fold_char(c)))
 
   folded = characters.folded(c)
-  for i, byte in folded.bytes() {
-    invariant @is_scored(tables) and @bytes == old @bytes + folded.bytes()[..i]
-
-    @score(tables, byte)
-  }
+  for byte in folded.bytes() { @score(tables, byte) }
 
   @last = c
 }
@@ -224,7 +220,6 @@ inline fn Reader.score(edit self, tables: Tables, byte: u8) {
   proved require @is_scored(tables)
   claim @is_scored(tables) and @bytes == old @bytes + [byte]
 
-  proof spelling.one_more_run(tables, @bytes, byte)
   if @scored < max_scored {
     add_row(edit @word.costs, tables.costs(@context, byte))
     @scored += 1
@@ -261,7 +256,6 @@ inline fn Reader.take_word(edit self, tables: Tables) -> Word {
     and @word.letters == 0
   claim result == Word { ..old @word, costs: costs_of(tables, old @bytes) }
 
-  prove @word.costs == costs_of(tables, @bytes)
   @scored = 0
   @bytes = proof_only(@bytes[@bytes.size - 2..])
   replace(edit @word, Word { start: 0, letters: 0, costs: [0; lanes] })

@@ -7,10 +7,5 @@ pub proof fn one_more_word(settings: Settings, all: [Scored], word: Scored, coun
   decreases count
   claim settings.runs(all + [word], count) == settings.runs(all, count)
 
-  unfold settings.runs(all + [word], count)
-  unfold settings.runs(all, count)
-  if count > 0 {
-    one_more_word(settings, all, word, count - 1)
-    prove (all + [word])[..count + delay] == all[..count + delay]
-  }
+  if count > 0 { one_more_word(settings, all, word, count - 1) }
 }

@@ -15,8 +15,6 @@ proof fn last_byte_counts(text: [u8], c: Char, end: Int) {
   if end > text.size - c.utf8_size() {
     nothing_ends_inside(text, c, end)
     last_byte_counts(text, c, end - 1)
-    unfold letter_starts(text[..end])
-    prove text[..end][..end - 1] == text[..end - 1]
   }
 }
 
@@ -24,7 +22,6 @@ pub proof fn letters_rise(text: [u8]) {
   decreases text.size
   claim is_rising(letter_starts(text), next_start(text))
 
-  unfold letter_starts(text)
   if last_character(text) is some(c) {
     last_byte_counts(text, c, text.size - 1)
     letters_rise(text[..text.size - c.utf8_size()])
@@ -43,20 +40,13 @@ pub proof fn one_more_byte(text: [u8], byte: u8) {
     }
 
   claim if byte < 0x80 { last_character(longer) == Char(byte) }
-
-  unfold letter_starts(longer)
-  prove longer[..text.size] == text
 }
 
 pub proof fn more_bytes(text: [u8], more: [u8]) {
   decreases more.size
   claim letter_starts(text).is_prefix_of(letter_starts(text + more))
 
-  if more.last() is some(byte) {
-    more_bytes(text, more[..more.size - 1])
-    one_more_byte(text + more[..more.size - 1], byte)
-    prove text + more[..more.size - 1] + [byte] == text + more
-  }
+  if more.last() is some(byte) { more_bytes(text, more[..more.size - 1]) }
 }
 
 pub proof fn more_ascii_letters(text: [u8], run: [u8]) {
@@ -70,8 +60,6 @@ pub proof fn more_ascii_letters(text: [u8], run: [u8]) {
   if run.last() is some(byte) {
     more_ascii_letters(text, run[..run.size - 1])
     one_more_byte(text + run[..run.size - 1], byte)
-    prove text + run[..run.size - 1] + [byte] == text + run
-    prove (text + run)[..text.size] == text
   }
 }
 
@@ -93,7 +81,6 @@ proof fn prefixes_start_whole(text: [u8]) {
   if last_character(text) is some(c) and kind(c) is :prefix {
     end = text.size - c.utf8_size()
     prefixes_start_whole(text[..end])
-    if next_start(text) < end { stays_whole(text, end, next_start(text)) }
   }
 }
 
@@ -122,14 +109,9 @@ proof fn joined(a: [u8], b: [u8]) {
   decreases b.size
   claim significant(a + b) == significant(a) + significant(b)
 
-  unfold significant(b)
   if b.size > 0 {
     joined(a, b[..b.size - 1])
-    unfold significant(a + b)
-    prove (a + b)[..a.size + b.size - 1] == a + b[..b.size - 1]
     prove last_character(a + b) == last_character(b)
-  } else {
-    prove a + b == a
   }
 }
 
@@ -144,12 +126,7 @@ proof fn skipped_adds_nothing(text: [u8], c: Char, end: Int) {
   decreases end
   claim significant(text[..end]) == []
 
-  unfold significant(text[..end])
-  if end > 0 {
-    skipped_adds_nothing(text, c, end - 1)
-    prove text[..end][..end - 1] == text[..end - 1]
-    if end < text.size { nothing_ends_inside(text, c, end) } else { prove text[..end] == text }
-  }
+  if end > 0 { skipped_adds_nothing(text, c, end - 1) }
 }
 
 pub proof fn skipped_is_ignored(before: [u8], c: Char, after: [u8]) {
@@ -161,8 +138,5 @@ pub proof fn skipped_is_ignored(before: [u8], c: Char, after: [u8]) {
 
   encoded(c)
   skipped_adds_nothing(filler, c, filler.size)
-  prove filler[..filler.size] == filler
   joined(before, filler)
-  joined(before + filler, after)
-  joined(before, after)
 }

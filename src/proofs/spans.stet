@@ -7,8 +7,6 @@ pub proof fn starts_before_the_next_letter(open: OpenSpan, starts: [Int], end: I
   claim if open.letters > 0 and starts.get(open.letters_so_far()) is some(next) {
     open.start < next
   }
-
-  prove open.earlier[..open.earlier.size] == open.earlier
 }
 
 pub proof fn switches_fall_at_letters(found: [Span], text: [u8]) {
@@ -16,9 +14,7 @@ pub proof fn switches_fall_at_letters(found: [Span], text: [u8]) {
   claim every i in 1..found.size { starts_whole(text, found[i].start) }
 
   reading.letters_start_whole(text)
-  prove every i in 1..found.size { letter_starts(text).has(found[i].start) } by {
-    prove found[..found.size - 1][i - 1].end == found[i].start
-  }
+  prove every i in 1..found.size { letter_starts(text).has(found[i].start) }
 }
 
 pub proof fn letters_are_counted(found: [Span], text: [u8]) {
@@ -43,13 +39,6 @@ proof fn span_has_its_letters(found: [Span], starts: [Int], size: Int, i: Int) {
 
   from = letters_in(found[..i])
   to = from + found[i].letters
-  prove found[..found.size - 1][..i] == found[..i]
-  prove if i < found.size - 1 { found[..found.size - 1][..i + 1] == found[..i + 1] }
-  prove to == letters_in(found[..i + 1])
-  prove 0 <= from <= to <= starts.size
-  prove every k in 0..starts.size {
-    (found[i].start <= starts[k] < found[i].end) == (from <= k < to)
-  }
 
   count_of_range(starts, found[i].start, found[i].end, from, to)
 }
@@ -77,18 +66,13 @@ pub proof fn pieces_are_text(found: [Span], text: [u8]) {
   claim every i in 0..found.size {
     0 <= found[i].start <= found[i].end <= text.size and is_utf8(text[found[i].start..found[i].end])
   } by {
-    prove every j in 0..found.size { 0 <= found[j].start < text.size }
-    prove not is_continuation_byte(text, found[i].start)
     prove i == found.size - 1 or found[i].end == found[i + 1].start
-    utf8_part(text, found[i].start, found[i].end)
   }
 }
 
 pub proof fn rest_covers(front: [Span], rest: [Span], middle: Int, end: Int) {
   require covers(front, 0, middle), covers(front + rest, 0, end)
   claim covers(rest, middle, end)
-
-  prove every i in 0..rest.size { rest[i] == (front + rest)[front.size + i] }
 }
 
 pub proof fn last_span_completes(open: OpenSpan, last: Span, starts: [Int], languages: Int) {
@@ -100,8 +84,6 @@ pub proof fn last_span_completes(open: OpenSpan, last: Span, starts: [Int], lang
   claim covers(all, 0, last.end) and divide_letters(all, starts) and are_labeled(all, languages)
   claim runs_of(all) == open.runs()
   claim open.labels().is_prefix_of(all.map(span => span.label))
-
-  prove all[..all.size - 1] == open.earlier
 }
 
 pub proof fn runs_decide_spans(a: [Span], b: [Span], starts: [Int], size: Int) {
@@ -113,21 +95,8 @@ pub proof fn runs_decide_spans(a: [Span], b: [Span], starts: [Int], size: Int) {
   claim a == b
 
   prove every i in 0..a.size { a[i].end > 0 }
-  prove every i in 0..b.size { b[i].end > 0 }
   prove a.size == b.size
-  prove every i in 0..a.size { a[i].letters == b[i].letters and a[i].label == b[i].label } by {
-    prove runs_of(a)[i] == runs_of(b)[i]
-  }
-
-  prove every i in 0..a.size + 1 { letters_in(a[..i]) == letters_in(b[..i]) }
-  prove every i in 0..a.size { a[i].end == b[i].end } by {
-    if i < a.size - 1 {
-      prove a[..a.size - 1][..i + 1] == a[..i + 1] and b[..b.size - 1][..i + 1] == b[..i + 1]
-      prove a[..a.size - 1][i] == a[i] and b[..b.size - 1][i] == b[i]
-    }
-  }
-
-  prove every i in 0..a.size { a[i].start == b[i].start }
+  prove every i in 0..a.size { a[i].letters == b[i].letters and a[i].label == b[i].label }
 }
 
 pub proof fn next_has_the_label(open: OpenSpan, later: [Label], rest: [Span]) {

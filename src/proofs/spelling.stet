@@ -7,9 +7,6 @@ pub proof fn one_more_run(tables: Tables, bytes: [u8], byte: u8) {
     cost(tables, bytes + [byte], k)
       == cost(tables, bytes, k)
         + if bytes.size < 2 + 128 { tables.costs(context_after(bytes), byte)[k] } else { 0 }
-  } by {
-    unfold cost(tables, bytes + [byte], k)
-    prove (bytes + [byte])[..bytes.size] == bytes
   }
 
   claim context_after(bytes + [byte]) == advance(context_after(bytes), byte)
@@ -19,13 +16,6 @@ pub proof fn one_more_byte(tables: Tables, text: [u8], byte: u8) {
   spec before = spelled(tables, significant(text))
   claim spelled(tables, significant(text + [byte]))
     == if last_character(text + [byte]) is some(c) { before.then(tables, c) } else { before }
-
-  prove (text + [byte])[..text.size] == text
-  unfold significant(text + [byte])
-  if last_character(text + [byte]) is some(c) {
-    unfold spelled(tables, significant(text) + [c])
-    prove (significant(text) + [c])[..significant(text).size] == significant(text)
-  }
 }
 
 pub proof fn more_ascii_letters(tables: Tables, text: [u8], run: [u8]) {
