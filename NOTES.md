@@ -17,6 +17,7 @@
 5. I get the same answer however the network cuts my message into pieces.
 6. The shares agree with the spans and add up to the whole, and no language that I used is left out.
 7. A conversation takes the same memory however long it goes on, and no bytes can crash it.
+8. If I'm routed by the current label, the next span that's returned has that label.
 
 ## Other rules
 - Only whitespace ends a word. Emoji, symbols, invisible characters and invalid UTF-8 are skipped,
@@ -34,5 +35,7 @@
 - Neighboring spans always have different labels.
 - Shares come largest first, and equal ones in the model's order with unknown last. Percentages are
   rounded by largest remainder, and a share that rounds to 0 is still listed.
+- A conversation can count 2^56 bytes in all, which is over twenty years at full speed. It panics if
+  it's given more.
 - Samples that name the same language are learned together. Training is refused if there are no
   samples, more than eleven languages, a language with no letters, or one named "unknown".

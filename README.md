@@ -65,20 +65,45 @@ On one core of a 2 GHz Xeon, bench/main.stet labels 70 to 100 MB a second, and t
 under 0.2 s.
 
 ## What's proved, and what's tested
-**Proved,** for calls that return:
-- A message's first span starts at 0, each next one starts where the last ended, and the final one
-  ends with the message, however it's cut into chunks. That each ends after it starts is checked on
-  every call.
-- If there are any shares, their percentages add up to 100.
+**Proved,** for any model and any bytes, however they're cut into chunks:
+- A message's spans cover it in order, with no gap or overlap, and none is empty. Neighbors have
+  different labels, and each label is unknown or one of the model's languages.
+- No span splits a UTF-8 character. A switch only falls where a letter begins, or a sign that joins
+  one from the front, and has letters on both sides. So it's never at an accent, a digit or
+  punctuation.
+- For a given model and penalty, the labels depend only on the message's letters, accents and
+  spaces. Adding or removing a digit or a punctuation mark between any two characters changes no
+  letter's label.
+- The spans don't depend on the chunks, or on earlier messages.
+- Each span's `letters` is the number of letters in it. The shares, of a message or a conversation,
+  list every label that has a letter, once, with exactly its letters, and list no other. The largest
+  is first, and the percentages add up to 100 and are each less than a point from exact.
+- Once `current_label` gives a label, it keeps it until the next span is returned, and that span has
+  it.
+- A word's costs are the exact sums of its rows in the tables, and no sum in the search wraps.
+- `push`, `finish`, `shares` and `label` always return. The one exception is checked on each call: a
+  conversation panics if it's given more than 2^56 bytes in all.
 
-The compiler also checks that scoring words and searching allocate nothing. A conversation's state
-has a fixed size: measured by hand, a program that labeled one message of 5 GB stayed at 2 MB.
+The claims are in spotter.stet, and proved.stet draws laws about whole messages from them. They
+trust Stet's own libraries. A program that imports the package proves some of them again, which adds
+a minute or two to its first `stet prove`.
+
+**Where the proofs stop.** They don't say that a label is the right one: a search that called
+everything unknown would satisfy them. They also take from src/characters.stet which characters are
+letters, accents and spaces, and where a long word may be cut. That ASCII digits and punctuation are
+skipped is proved. For other scripts, a test tries every character in Unicode.
 
 **Only tested,** mostly on generated messages in made-up languages:
-- No span splits a character, or a letter from its accent, or a joined emoji.
-- Digits and punctuation, put anywhere, change no letter's label.
-- Text that's too short, foreign, or a tie between languages is unknown.
-- The labels agree with those of a slow, plain labeler, and don't depend on the chunks.
-- The shares match the letters in the spans, and each percentage is within a point.
-- No bytes cause a panic, including invalid UTF-8 and messages of 20 MB. Indexes and counts that
-  aren't proved safe are checked at run time.
+- No span splits what a reader sees as one character, such as a joined emoji or a Korean syllable
+  typed in parts.
+- Text that's too short, foreign, or a tie between languages is unknown, and other text nearly
+  always gets its own language.
+- The labels agree with those of a slow, plain labeler, and the search with brute force.
+- The score tables agree with a plain count of the samples, and with costs worked out by hand for
+  one, two and eleven languages.
+- `current_label` has an answer as soon as the delay has passed.
+- Equal shares come in the model's order, and the largest remainders are the ones rounded up.
+- Memory stays constant: test/memory.stet fails if it grows by 1 MB over 320 MB of messages, long,
+  short and hostile. The compiler also checks that scoring words and searching allocate nothing.
+- Training accepts any sample that has a letter. Its indexes and sizes are checked at run time, and
+  so is the label that's given to `model.name`, which has to come from that model.

@@ -3,7 +3,7 @@ import spotter { Conversation, Model, Sample }
 import unix { Process }
 import ../made_up
 
-// Each load has at least five million words, letters or messages, so keeping one byte for each
+// Each load has at least five million characters or messages, so keeping one byte for each
 // would pass this several times over.
 const allowed_growth = 1_000_000
 
