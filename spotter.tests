@@ -77,6 +77,16 @@ test "a higher penalty passes over a short phrase" {
   expect model.label(text, switch_penalty: 1000).spans.size == 1
 }
 
+test "a few words can't switch between close relatives, if the penalty is high" {
+  common = languages[0].text(600, 0)
+  model = Model.train([one("A", common + " abab".repeat(9)), one("B", common + " kiki".repeat(9))])
+
+  // Nothing here comes near 1,000 bits, but each pair of words puts its language in the lead.
+  either = languages[0].text(10, 1)
+  text = "abab " + "{either} kiki kiki {either} abab abab ".repeat(5)
+  expect model.label(text, switch_penalty: 1000).spans.size == 1
+}
+
 test "samples that name the same language are learned together" {
   model = Model.train([one("A", "aba aba"), one("B", "kik kik"), one("A", "ono ono")])
   expect model.languages == ["A", "B"]

@@ -43,6 +43,13 @@ test "later evidence settles a tie, as far back as the delay" {
   expect labels_of(words) == List.filled(20 - delay, 0) + List.filled(delay + 1, 11)
 }
 
+test "a switch costs the penalty, even from a label that only just won" {
+  even = List.filled(delay, favoring([1, 2], 50))
+  var barely = favoring([1, 2], 50)
+  barely[2] += 3 * units_per_bit
+  expect labels_of([barely] + even + [favoring([2], 6)]) == List.filled(delay + 2, 1)
+}
+
 type Bits = u8 where it <= 40
 
 // Tries every way to label five words with unknown and two languages.
