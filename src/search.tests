@@ -1,3 +1,5 @@
+import random
+
 // A word that's the given number of bits cheaper in some lanes than in the rest.
 fn favoring(favored: [Int], bits: Int) -> Costs {
   var costs = [u16(100 * units_per_bit); lanes]
@@ -5,8 +7,8 @@ fn favoring(favored: [Int], bits: Int) -> Costs {
   costs
 }
 
-fn labels_of(words: [Costs]) -> List<Int> {
-  var search = Search.new(14, proof_only(max_languages)), decided = List<Int>()
+fn labels_of(words: [Costs], penalty: SwitchPenalty = 14) -> List<Int> {
+  var search = Search.new(penalty, proof_only(max_languages)), decided = List<Int>()
   for i, costs in words {
     search.step(costs)
     if i >= delay { decided.push(search.label(delay)) }
@@ -73,4 +75,64 @@ test "a labeling that's clearly the cheapest is the one that's found" (bits: [[B
   })
 
   if ranked[1].0 > ranked[0].0 + 2 { expect labels_of(words) == ranked[0].1 }
+}
+
+// Phrases that favor unknown or some of three languages, from faintly to by far. Ties are common.
+fn close_calls(seed: Int, penalty: SwitchPenalty) -> List<Costs> {
+  var rng = random.new(seed), words = List<Costs>()
+  for _ in 0..8 {
+    favored = [rng.below(4), rng.below(4)]
+    most = 2 + rng.below(penalty * units_per_bit) / (1 << rng.below(6))
+    for _ in 0..1 + rng.below(30) {
+      var costs = [u16(30_000); lanes]
+      noise = rng.below(2) * most
+      for lane in 0..4 {
+        costs[lane] = u16(rng.below(1 + noise) + if favored.has(lane) { 0 } else { most })
+      }
+
+      words.push(costs)
+    }
+  }
+
+  words
+}
+
+// The most bits by which any label beats this one, on any stretch of the words.
+fn evidence_against(label: Int, words: [Costs]) -> F64 {
+  var most = 0
+  for rival in 0..4 {
+    var lead = 0
+    for costs in words {
+      lead = max(lead + Int(costs[label]) - Int(costs[rival]), 0)
+      most = max(most, lead)
+    }
+  }
+
+  F64(most) / F64(units_per_bit)
+}
+
+test "a language is only left on the penalty's worth of evidence, and isn't kept against twice that" (
+  seed: u32,
+  highest: SwitchPenalty,
+) {
+  for penalty in [10, 14, 30, highest] {
+    words = close_calls(seed, penalty)
+    found = labels_of(words, penalty)
+    var start = 0
+    for span in found.chunks_by(label => label) {
+      (label, end) = (span[0], start + span.size)
+      if label != unknown_lane {
+        // A switch is decided on the words up to the delay after it. Two bits are too close to
+        // call.
+        seen = words[start..min(end + delay + 1, words.size)]
+        expect end == words.size or evidence_against(label, seen) >= F64(penalty - 2)
+
+        // These came once the span's first word was decided. Twice pays for the switch back too.
+        later = words[min(start + delay + 1, end)..end]
+        expect evidence_against(label, later) <= F64(2 * penalty)
+      }
+
+      start = end
+    }
+  }
 }
