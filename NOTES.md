@@ -18,6 +18,7 @@
 6. The shares agree with the spans and add up to the whole, and no language that I used is left out.
 7. A conversation takes the same memory however long it goes on, and no bytes can crash it.
 8. If I'm routed by the current label, the next span that's returned has that label.
+9. My message only leaves a language if another label beats it by about the penalty.
 
 ## Other rules
 - Only whitespace ends a word. Emoji, symbols, invisible characters and invalid UTF-8 are skipped,
@@ -30,6 +31,8 @@
 - A message begins as unknown, and a language needs more than 8 bits of evidence to claim it.
   Labelings within 2 bits of each other are a tie.
 - A doubtful word between sure ones takes a neighbor's label, since a switch costs the penalty.
+- If the evidence for a switch takes more than 15 words to gather, the switch is marked late, 15
+  words before it was sure. A tie that's settled later goes from unknown to its winner at no cost.
 - Each message is labeled by itself. Earlier messages only count in the conversation's shares.
 - An empty message has no spans. Any other with no letters is one unknown span.
 - Neighboring spans always have different labels.

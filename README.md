@@ -60,6 +60,8 @@ often unknown.
 Each run of three bytes in a word has a row of one-byte costs: one for each language, and one for
 unknown text. One vector addition scores them all. After each word, a Viterbi search extends the
 best labeling for each label, with a penalty for switching. A word's label is final 15 words later.
+When that begins a span, the labelings that disagree are dropped, since they never paid for a switch
+out of it.
 
 On one core of a 2 GHz Xeon, bench/main.stet labels 70 to 100 MB a second, and trains on 840 KB in
 under 0.2 s.
@@ -98,6 +100,7 @@ skipped is proved. For other scripts, a test tries every character in Unicode.
   typed in parts.
 - Text that's too short, foreign, or a tie between languages is unknown, and other text nearly
   always gets its own language.
+- A language is only left when another label beats it by the penalty, less the 2 bits of a tie.
 - The labels agree with those of a slow, plain labeler, and the search with brute force.
 - The score tables agree with a plain count of the samples, and with costs worked out by hand for
   one, two and eleven languages.

@@ -70,8 +70,36 @@ spec fn Search.extended(self, costs: Costs, k: Int) -> Int {
   min(@totals[k], @penalty) + costs[k]
 }
 
-// Extends each labeling by a word.
+// Takes the next word, and decides the label of the one that came `delay` words before it.
 pub inline fn Search.step(edit self, costs: Costs) {
+  proved require are_word_costs(costs, @languages)
+  claim @languages == old @languages
+  claim never panics
+  claim terminates
+  claim never allocates
+
+  before = @label(delay)
+  @extend(costs)
+  if @label(delay) != before { @drop_rivals() }
+}
+
+// A span has begun. A labeling that gives its first word another label could later take the lead,
+// and the spans would then make a switch that it never paid for. So it's put beyond the penalty,
+// and starts again from the verdict. Those that are too close to call stay, to settle their tie.
+fn Search.drop_rivals(edit self) {
+  claim @languages == old @languages
+  claim never panics
+  claim terminates
+
+  for k in 0..labels {
+    if @totals[k] > margin and label_in(@paths[k], delay) != @label(delay) {
+      @totals[k] = @penalty + 1
+    }
+  }
+}
+
+// Extends each labeling by a word.
+inline fn Search.extend(edit self, costs: Costs) {
   proved require are_word_costs(costs, @languages)
   claim @languages == old @languages
 

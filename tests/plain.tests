@@ -117,6 +117,15 @@ fn plain_spans(tables: Tables, languages: Int, penalty_bits: Int, message: [u8])
     }
 
     best = verdict(best.lanes[..max(i - 15, 0)], labelings)
+
+    // If the word that's now decided begins a span, the losers that deny it are out.
+    if i >= 15 and best.lanes[i - 15] != (best.lanes.get(i - 16) else 0) {
+      for edit each in labelings {
+        if each.cost > best.cost + 2 * 8 and each.lanes[i - 15] != best.lanes[i - 15] {
+          each.cost = Int.max_value()
+        }
+      }
+    }
   }
 
   if message.is_empty() { return [] }
