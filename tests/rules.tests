@@ -53,6 +53,24 @@ test "digits and punctuation change no letter's label, wherever they're put" (se
   }
 }
 
+test "a blank or an apostrophe causes no switch, even one that Unicode calls a letter" {
+  model = model_of(3)
+  text = languages[0].text(8, 1)
+  sign = each("\u{3164}", "\u{ffa0}", "\u{2bc}", "\u{2c6}_\u{2c6}")
+  expect model.label("{text} {sign}").shares == model.label(text).shares
+}
+
+test "the Afrikaans article is the same word however its apostrophe is typed" {
+  model = Model.train([
+    Sample { language: "Afrikaans", text: "ek het 'n probleem met 'n vriend en 'n kind" },
+    Sample { language: "English", text: "I have a problem with a friend and a child" },
+  ])
+
+  article = each("'n", "’n", "\u{149}", "\u{2bc}n")
+  expect model.label("ek het {article} kind en {article}").shares
+    == [spotter.Share { label: :language(0), letters: 13, percent: 100 }]
+}
+
 test "chunks and earlier messages make no difference" (seed: u32) {
   model = model_of(3)
   var conversation = Conversation.new(model)
