@@ -57,6 +57,30 @@ test "digits and punctuation are skipped, spaces are spaces, and letters count" 
   expect uncounted == ['\u{e33}', '\u{eb3}', '\u{2139}', '\u{ff9e}', '\u{ff9f}']
 }
 
+// Unicode's category alone isn't enough: it also gives blanks, apostrophes and dashes as letters.
+test "a letter can be seen, belongs to an alphabet, and is scored without any punctuation in it" {
+  set_time_limit(120s)
+  var invisible = List<Char>(), stray = List<Char>(), punctuated = List<Char>()
+  for code in 0..0x11_0000 {
+    c = Char.of(u32(code)) else continue
+    if kind(c) is not :letter { continue }
+    parts = unicode.nfkc("{c}").char_list()
+    if unicode.is_default_ignorable(c) { invisible.push(c) }
+    if not has_script(c) and not parts.any(part => has_script(part)) { stray.push(c) }
+    if parts.size > 1
+        and parts.filter(part => has_script(part)) is [letter]
+        and parts.all(part => kind(part) is not :mark)
+        and folded(c).bytes() != folded(letter).bytes() {
+      punctuated.push(c)
+    }
+  }
+
+  // These two stand for the missing part of a Korean syllable, which a span mustn't split.
+  expect (invisible, stray, punctuated) == (['\u{115f}', '\u{1160}'], [], [])
+}
+
+fn has_script(c: Char) -> Bool { unicode.script(c) is not :common | :inherited }
+
 fn starts_anew(letter: Char) -> Bool {
   unicode.grapheme_count(" {letter}") == 2 and unicode.grapheme_count("😀\u{200d}{letter}") == 2
 }
