@@ -22,7 +22,9 @@
 
 ## Other rules
 - Only whitespace ends a word. Emoji, symbols, invisible characters and invalid UTF-8 are skipped,
-  as digits and punctuation are.
+  as digits and punctuation are. So are signs that Unicode calls letters but gives no script, such
+  as the apostrophe `ʼ`, and `ŉ` is read as `n`. Two invisible characters do count as letters:
+  U+115F and U+1160, which stand for the missing part of a Korean syllable.
 - A span begins at a word's first letter, so the spaces, digits and punctuation between two
   languages go with the earlier one. Those at the start of a message go with its first word.
 - A word is cut at the next letter once it has 32 bytes, and each piece counts as a word. So text

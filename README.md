@@ -92,8 +92,9 @@ a minute or two to its first `stet prove`.
 
 **Where the proofs stop.** They don't say that a label is the right one: a search that called
 everything unknown would satisfy them. They also take from src/characters.stet which characters are
-letters, accents and spaces, and where a long word may be cut. That ASCII digits and punctuation are
-skipped is proved. For other scripts, a test tries every character in Unicode.
+letters, accents and spaces, which letter `ŉ` and its like stand for, and where a long word may be
+cut. That ASCII digits and punctuation are skipped is proved. For other scripts, tests try every
+character in Unicode.
 
 **Only tested,** mostly on generated messages in made-up languages:
 - No span splits what a reader sees as one character, such as a joined emoji or a Korean syllable

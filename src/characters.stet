@@ -23,10 +23,17 @@ pub fn kind(c: Char) -> Kind {
       | '\u{110cd}' => :prefix
     // This letter is an emoji, which can be joined to another.
     '\u{2139}' => :skipped
+    // These letters are invisible, and people paste them as blanks.
+    '\u{3164}' | '\u{ffa0}' => :skipped
 
     else => match unicode.category(c) {
-      :uppercase_letter | :lowercase_letter | :titlecase_letter | :modifier_letter
-        | :other_letter => :letter
+      :uppercase_letter | :lowercase_letter | :titlecase_letter => :letter
+      // Those that belong to no script are signs, such as the apostrophe U+02BC.
+      :modifier_letter | :other_letter => if unicode.script(c) is :common {
+        :skipped
+      } else {
+        :letter
+      }
       :nonspacing_mark | :spacing_mark => if unicode.is_default_ignorable(c) {
         :skipped
       } else {
@@ -42,15 +49,23 @@ pub type Utf8 { buffer: [u8; 8], size: Size } where size <= 8
 
 pub fn Utf8.bytes(self) -> [u8] { @buffer[..@size] }
 
+// A few letters have punctuation built in, such as the Afrikaans 'n, and that's skipped too.
+pub table without_punctuation(c: Char) -> Char {
+  'ŉ'  => 'n'
+  'ŀ'  => 'l'
+  'ẚ'  => 'a'
+  else => c
+}
+
 // The bytes that are scored for a letter or a mark, which are the same in either case.
 pub fn folded(c: Char) -> Utf8 {
-  claim result.bytes() == utf8_of(Int(unicode.fold_char(c)))
+  claim result.bytes() == utf8_of(Int(without_punctuation(unicode.fold_char(c))))
   claim if c is 'a'..='z' | 'A'..='Z' { result.bytes() == [u8(Int(c)) | 0x20] }
   claim never panics
   claim terminates
 
   var utf8 = Utf8 { buffer: [0; 8], size: 0 }
-  utf8.add(unicode.fold_char(c))
+  utf8.add(without_punctuation(unicode.fold_char(c)))
   utf8
 }
 

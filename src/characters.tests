@@ -21,7 +21,14 @@ test can_cut_between {
 }
 
 test "a letter is scored as the UTF-8 of its folded form" (c: Char) {
-  expect folded(c).bytes() == "{unicode.fold_char(c)}".bytes
+  expected = match c {
+    'ŉ' => 'n'
+    'Ŀ' | 'ŀ' => 'l'
+    'ẚ' => 'a'
+    else => unicode.fold_char(c)
+  }
+
+  expect folded(c).bytes() == "{expected}".bytes
 }
 
 expect folded('Š').bytes() == "š".bytes
@@ -42,7 +49,7 @@ test "no word can begin inside a character" {
 
 test "digits and punctuation are skipped, spaces are spaces, and letters count" {
   set_time_limit(120s)
-  var uncounted = List<Char>()
+  var uncounted = List<Char>(), signs = 0
   for code in 0..0x11_0000 {
     c = Char.of(u32(code)) else continue
     if unicode.is_digit(c) or unicode.is_punctuation_or_symbol(c) { expect kind(c) == :skipped }
@@ -50,11 +57,12 @@ test "digits and punctuation are skipped, spaces are spaces, and letters count" 
     if kind(c) is :letter {
       expect unicode.is_letter(c)
     } else if unicode.is_letter(c) {
-      uncounted.push(c)
+      if has_script(c) { uncounted.push(c) } else { signs += 1 }
     }
   }
 
-  expect uncounted == ['\u{e33}', '\u{eb3}', '\u{2139}', '\u{ff9e}', '\u{ff9f}']
+  expect uncounted == ['\u{e33}', '\u{eb3}', '\u{3164}', '\u{ffa0}']
+  expect signs == 66
 }
 
 // Unicode's category alone isn't enough: it also gives blanks, apostrophes and dashes as letters.

@@ -3,7 +3,7 @@
 part proofs/spelling
 
 import unicode
-import ./characters { can_cut_between, kind }
+import ./characters { can_cut_between, kind, without_punctuation }
 import ./reading { last_character, significant }
 import ./tables { Context, Tables, advance, lanes }
 import ./words { Costs, are_word_costs }
@@ -38,7 +38,7 @@ pub spec fn spelled(tables: Tables, chars: [Char]) -> Spelling {
 pub spec fn Spelling.then(self, tables: Tables, c: Char) -> Spelling {
   require @bytes.size >= 2
 
-  folded = utf8_of(Int(unicode.fold_char(c)))
+  folded = utf8_of(Int(without_punctuation(unicode.fold_char(c))))
   match kind(c) {
     :space if @letters > 0 => Spelling {
       words: @words + [Scored { letters: @letters, costs: costs_of(tables, @bytes + [' ']) }],

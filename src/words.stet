@@ -208,7 +208,8 @@ inline fn Reader.read_other(edit self, tables: Tables, byte: u8) -> Word? {
 
 inline fn Reader.add(edit self, tables: Tables, c: Char) {
   proved require @is_scored(tables)
-  claim @is_scored(tables) and @bytes == old @bytes + utf8_of(Int(unicode.fold_char(c)))
+  claim @is_scored(tables)
+  claim @bytes == old @bytes + utf8_of(Int(characters.without_punctuation(unicode.fold_char(c))))
 
   folded = characters.folded(c)
   for byte in folded.bytes() { @score(tables, byte) }

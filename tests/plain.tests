@@ -11,8 +11,12 @@ data Word { start: Int, letters: Int, scored: List<u8> }
 
 fn are_joined(a: Str, b: Str) -> Bool { unicode.grapheme_count(a + b) == 1 }
 
-// A few of Unicode's letters act as accents, and one is an emoji.
-fn is_letter(c: Char) -> Bool { unicode.is_letter(c) and not are_joined("😀\u{200d}", "{c}") }
+// A few of Unicode's letters act as accents, one is an emoji, and some are blanks or signs.
+fn is_letter(c: Char) -> Bool {
+  is_blank = unicode.is_default_ignorable(c) and not are_joined("\u{1100}", "{c}")
+  is_sign = unicode.script(c) is :common and unicode.category(c).label is "Lm" | "Lo"
+  unicode.is_letter(c) and not are_joined("😀\u{200d}", "{c}") and not is_blank and not is_sign
+}
 
 fn is_accent(c: Char) -> Bool {
   if unicode.is_letter(c) { return are_joined("a", "{c}") }
@@ -60,7 +64,9 @@ fn words(message: [u8]) -> List<Word> {
       }
 
       word.letters += Int(is_letter(c))
-      word.scored.extend("{unicode.fold_char(c)}")
+      word.scored.extend(
+        "{unicode.fold_char(c)}".replace("ŉ", "n").replace("ŀ", "l").replace("ẚ", "a")
+      )
       before = c
     }
 
