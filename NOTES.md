@@ -3,11 +3,21 @@
 ## Open questions
 - **May a switch fall on punctuation that has no space beside it?** We assume not. "Digits and
   punctuation alone never cause a switch" is read in its strongest sense: they are skipped as if
-  they weren't there. So `thanks,ngiyabonga` and `ngi-busy` are each one word with one label.
+  they weren't there. So `thanks,ngiyabonga` and `ngi-busy` are each one word with one label. That
+  can hide a language: one isiXhosa word after six of English was found 78% of the time after a
+  space, and 37% after a bare comma. Ending a word at a comma would help, but would give up rule 3.
 - **What is a share a share of?** We count letters and not bytes, so that a phone number or a row of
   emoji adds to no language. A message with no letters has no shares.
 - **Is text that fits two languages equally well "without enough evidence"?** We assume so. It's
   unknown, unless one of them is the language of the word before.
+- **How often may a language that has no sample be taken for one that has?** The spec gives no
+  number. With real samples of English, Afrikaans, isiXhosa and Sepedi, 46% of French, 43% of
+  Italian and 13% of Portuguese were called English. Favoring unknown more would lower that, and
+  would call more short messages unknown. There's no room to sample a twelfth language.
+- **Should training set aside stray foreign words in a sample?** It trusts the samples. Four Russian
+  words in 12 KB of English got 91% of Russian text called English.
+- **Should styled letters be read as plain ones?** They aren't, so a message typed in `𝐛𝐨𝐥𝐝` or
+  `ｗｉｄｅ` letters is unknown.
 
 ## Rules that must always hold
 1. Every byte of my message is in exactly one span, and the spans come in order.
@@ -27,8 +37,9 @@
   U+115F and U+1160, which stand for the missing part of a Korean syllable.
 - A span begins at a word's first letter, so the spaces, digits and punctuation between two
   languages go with the earlier one. Those at the start of a message go with its first word.
-- A word is cut at the next letter once it has 32 bytes, and each piece counts as a word. So text
-  with no spaces can still change language. Past 128 bytes, a word that can't be cut isn't scored.
+- Once a word has 32 bytes, it's cut at the next letter that doesn't follow an accent or join the
+  letter before, and each piece counts as a word. So text with no spaces can still change language.
+  Past 128 bytes, a word that can't be cut isn't scored.
 - Case doesn't matter. An accent is recognized whether or not it's a character of its own.
 - A message begins as unknown, and a language needs more than 8 bits of evidence to claim it.
   Labelings within 2 bits of each other are a tie.

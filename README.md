@@ -52,9 +52,10 @@ made_up.stet invents some for your tests.
 
 **Samples.** Give each language at least a few thousand letters of the kind of text that you expect,
 and about as much as the others. A language with a much smaller sample loses text to its relatives.
-A language with no sample is usually unknown, but one that's close to a sampled language is taken
-for it, as Dutch is for Afrikaans, and French often is for English. One or two words alone are
-often unknown.
+Take out any quotation in another alphabet, since a few words of it can claim that whole alphabet
+for the sample's language. A language with no sample is usually unknown, but one that's close to a
+sampled language is taken for it, as Dutch is for Afrikaans, and French and Italian often are for
+English. One or two words alone are often unknown.
 
 ## How it works
 Each run of three bytes in a word has a row of one-byte costs: one for each language, and one for
@@ -82,7 +83,8 @@ under 0.2 s.
   is first, and the percentages add up to 100 and are each less than a point from exact.
 - Once `current_label` gives a label, it keeps it until the next span is returned, and that span has
   it.
-- A word's costs are the exact sums of its rows in the tables, and no sum in the search wraps.
+- A word's costs are the exact sums of its rows in the tables, for its first 128 bytes, and no sum
+  in the search wraps.
 - `push`, `finish`, `shares` and `label` always return. The one exception is checked on each call: a
   conversation panics if it's given more than 2^56 bytes in all.
 
@@ -91,10 +93,10 @@ trust Stet's own libraries. A program that imports the package proves some of th
 a minute or two to its first `stet prove`.
 
 **Where the proofs stop.** They don't say that a label is the right one: a search that called
-everything unknown would satisfy them. They also take from src/characters.stet which characters are
-letters, accents and spaces, which letter `ŉ` and its like stand for, and where a long word may be
-cut. That ASCII digits and punctuation are skipped is proved. For other scripts, tests try every
-character in Unicode.
+everything unknown, ignored the penalty or swapped two languages would satisfy them. They also take
+from src/characters.stet which characters are letters, accents and spaces, which letter `ŉ` and its
+like stand for, and where a long word may be cut. That ASCII digits and punctuation are skipped is
+proved. For other scripts, tests try every character in Unicode.
 
 **Only tested,** mostly on generated messages in made-up languages:
 - No span splits what a reader sees as one character, such as a joined emoji or a Korean syllable
