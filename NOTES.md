@@ -1,23 +1,7 @@
 # Notes
 
 ## Open questions
-- **May a switch fall on punctuation that has no space beside it?** We assume not. "Digits and
-  punctuation alone never cause a switch" is read in its strongest sense: they are skipped as if
-  they weren't there. So `thanks,ngiyabonga` and `ngi-busy` are each one word with one label. That
-  can hide a language: one isiXhosa word after six of English was found 78% of the time after a
-  space, and 37% after a bare comma. Ending a word at a comma would help, but would give up rule 3.
-- **What is a share a share of?** We count letters and not bytes, so that a phone number or a row of
-  emoji adds to no language. A message with no letters has no shares.
-- **Is text that fits two languages equally well "without enough evidence"?** We assume so. It's
-  unknown, unless one of them is the language of the word before.
-- **How often may a language that has no sample be taken for one that has?** The spec gives no
-  number. With real samples of English, Afrikaans, isiXhosa and Sepedi, 46% of French, 43% of
-  Italian and 13% of Portuguese were called English. Favoring unknown more would lower that, and
-  would call more short messages unknown. There's no room to sample a twelfth language.
-- **Should training set aside stray foreign words in a sample?** It trusts the samples. Four Russian
-  words in 12 KB of English got 91% of Russian text called English.
-- **Should styled letters be read as plain ones?** They aren't, so a message typed in `𝐛𝐨𝐥𝐝` or
-  `ｗｉｄｅ` letters is unknown.
+None.
 
 ## Rules that must always hold
 1. Every byte of my message is in exactly one span, and the spans come in order.
@@ -29,6 +13,11 @@
 7. A conversation takes the same memory however long it goes on, and no bytes can crash it.
 8. If I'm routed by the current label, the next span that's returned has that label.
 9. My message only leaves a language if another label beats it by about the penalty.
+10. Every counted letter of mine is read by someone on my team, reported as missed, or reported as
+    unknown, and only one of these.
+11. No language that I need is missed if anybody on the roster reads it, and no smaller team would
+    do. The counselor who already has my conversation stays, even if a team without them is smaller.
+12. Asking who should take my conversation changes nothing in it.
 
 ## Other rules
 - Only whitespace ends a word. Emoji, symbols, invisible characters and invalid UTF-8 are skipped,
@@ -43,11 +32,13 @@
 - Case doesn't matter. An accent is recognized whether or not it's a character of its own.
 - A message begins as unknown, and a language needs more than 8 bits of evidence to claim it.
   Labelings within 2 bits of each other are a tie.
+- Text that fits two languages equally well is unknown, unless one is that of the word before.
 - A doubtful word between sure ones takes a neighbor's label, since a switch costs the penalty.
 - If the evidence for a switch takes more than 15 words to gather, the switch is marked late, 15
   words before it was sure. A tie that's settled later goes from unknown to its winner at no cost.
-- Each message is labeled by itself. Earlier messages only count in the conversation's shares.
-- An empty message has no spans. Any other with no letters is one unknown span.
+- Each message is labeled by itself. Earlier messages only count in the conversation's shares and
+  its routing.
+- An empty message has no spans. Any other with no letters is one unknown span, and has no shares.
 - Neighboring spans always have different labels.
 - Shares come largest first, and equal ones in the model's order with unknown last. Percentages are
   rounded by largest remainder, and a share that rounds to 0 is still listed.
@@ -55,3 +46,17 @@
   it's given more.
 - Samples that name the same language are learned together. Training is refused if there are no
   samples, more than eleven languages, a language with no letters, or one named "unknown".
+- Routing counts the finished messages, and each word of the open one whose label is final.
+- A language is needed if it has more counted letters than the number to overlook. The largest
+  always is, and on a tie that's the first in the model's order. Unknown is never needed or missed.
+- Of two teams of one size, the one that misses fewer letters is taken, overlooked ones included. If
+  they still tie, it's the one with the earliest counselor on the roster whom the other lacks.
+- A team lists the counselor who already has the conversation first. The rest come by how many
+  counted letters each reads, most first, and then in roster order.
+- Needed and missed languages come in the order of shares.
+- An answer is doubtful if at least half of the counted letters are unknown, or none are counted.
+- Routing is refused for two counselors with one name, a language that the model lacks, or a present
+  counselor who isn't on the roster. If there are several faults, it names the first in that order,
+  and the earliest on the roster. Names match exactly, and "unknown" is no language.
+- A negative number to overlook is the caller's mistake, which its type rules out.
+- A roster of 10,000 is answered within a second, even if all eleven languages are needed.

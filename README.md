@@ -57,6 +57,10 @@ for the sample's language. A language with no sample is usually unknown, but one
 sampled language is taken for it, as Dutch is for Afrikaans, and French and Italian often are for
 English. One or two words alone are often unknown.
 
+**Limits.** Punctuation alone doesn't end a word, so `thanks,ngiyabonga` is one word with one label,
+and a language can hide behind a comma that has no space. Styled letters, such as `𝐛𝐨𝐥𝐝` or
+`ｗｉｄｅ`, aren't read as plain ones, so they're unknown.
+
 ## How it works
 Each run of three bytes in a word has a row of one-byte costs: one for each language, and one for
 unknown text. One vector addition scores them all. After each word, a Viterbi search extends the
