@@ -9,6 +9,7 @@ import ./src/decoder { max_size }
 import ./src/message { Message }
 import ./src/outline { Settings }
 import ./src/reading { letter_starts, significant }
+import ./src/routing
 import ./src/search
 import ./src/shares { Tally, adds_up, are_fair, are_shares_of }
 import ./src/spans { are_labeled, covers, divide_letters, runs_of }
@@ -17,6 +18,10 @@ import ./src/tables { Counts, Tables }
 pub type Label = spans.Label
 pub type Span = spans.Span
 pub type Share = shares.Share
+pub type Counselor = routing.Counselor
+pub type LanguageLetters = routing.LanguageLetters
+pub type Overlook = routing.Overlook
+pub type Routing = routing.Routing
 
 // How many bits of evidence it takes to switch language, from 10 to 1,000. A higher penalty gives
 // fewer false switches, and misses more short phrases.
@@ -49,9 +54,10 @@ TrainingError is Shown {
 // The score tables. Copies of a Model, and its conversations, all share one set.
 pub type Model {
   pub readonly languages: List<Text>,  // In the order that the samples first name them.
+  names: Frozen<List<Text>>,           // The same, which a conversation can keep with no copying.
   tables: Frozen<Tables>,
 }
-  claim @languages.size == @tables.languages
+  claim @languages.size == @tables.languages and @names.value == @languages
 
 pub fn Model.train(samples: [Sample]) -> Model fails TrainingError {
   var counts = Map<Text, Counts>()
@@ -67,7 +73,8 @@ pub fn Model.train(samples: [Sample]) -> Model fails TrainingError {
     if learned.is_empty() { fail :no_letters(language) }
   }
 
-  Model { languages: counts.keys(), tables: Frozen.of(tables.build(counts.values())) }
+  languages = counts.keys()
+  Model { languages, names: Frozen.of(languages), tables: Frozen.of(tables.build(counts.values())) }
 }
 
 // The name of a label that came from this model: its language's, or "unknown".
@@ -80,6 +87,7 @@ pub fn Model.name(self, label: Label) -> Str {
 
 // One person's messages, one after another. Its size is fixed.
 pub type Conversation {
+  names: Frozen<List<Text>>,
   tables: Frozen<Tables>,
   switch_penalty: SwitchPenalty,
   message: Message,
@@ -90,6 +98,7 @@ pub type Conversation {
   claim @finished.letters() + @message.text().size <= @size <= max_size
   claim @message.is_sound(@tables.value)
   claim @message.settings.penalty == @switch_penalty and @model.tables.value == @tables.value
+  claim @names.value == @model.languages
 
 // What's known of a message once it has ended. `spans` has those that no `push` returned, and
 // `shares` is of the whole message, with the largest first.
@@ -129,6 +138,7 @@ pub fn Conversation.new(
   claim never panics
 
   Conversation {
+    names: model.names,
     tables: model.tables,
     switch_penalty,
     message: Message.new(model.tables.value, switch_penalty),
@@ -200,6 +210,19 @@ pub fn Conversation.shares(self) -> List<Share> {
   claim terminates
 
   @finished.shares()
+}
+
+// Who should take the conversation, going by every word whose label is final. `roster` has the
+// counselors who are free, in order of preference. `present` names the one who already has it.
+pub fn Conversation.route(
+  self,
+  roster: [Counselor],
+  overlook: Overlook = 0,
+  present: Str? = none,
+) -> Routing {
+  var tally = @finished
+  tally.add_all(@message.decided())
+  routing.route(tally.shares(), @names.value, roster, overlook, present)
 }
 
 // Labels a whole message, and returns all of its spans.

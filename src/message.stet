@@ -141,6 +141,13 @@ inline fn Message.end_last_span(
 
 pub fn Message.current_label(self) -> Label? { @open.decided_label() }
 
+// The letters of the words whose labels are final, even if their span hasn't ended.
+pub fn Message.decided(self) -> Tally {
+  var tally = @tally
+  if @current_label() is not none { tally.add(@open.up_to(@reader.decoder.size)) }
+  tally
+}
+
 inline fn Message.add(edit self, word: Word, edit ended: List<Span>) {
   proved require are_word_costs(word.costs, @search.languages)
   proved require @has_decided(max(@words - delay, 0), @starts())

@@ -1,7 +1,7 @@
 // Models and messages for the tests of the whole package.
 import random
 import ../made_up
-import ../spotter { Conversation, Model, Report, Sample, Span }
+import ../spotter { Conversation, Counselor, Model, Report, Sample, Span }
 
 pub const languages: List<made_up.Language> = made_up.languages()
 
@@ -58,4 +58,37 @@ pub fn send_in_chunks(edit conversation: Conversation, message: [u8], seed: Int)
 
   report = conversation.finish()
   Report { spans: spans + report.spans, shares: report.shares }
+}
+
+// For routing, each of the languages A to K has one word of five letters, and X's word is unknown.
+pub const alphabet = "ABCDEFGHIJK"
+
+pub fn word_of(language: Char) -> Text {
+  first = if language == 'X' { u8('x') } else { u8(Int('a') + 2 * (Int(language) - Int('A'))) }
+  "{Char(first)}{Char(first + 1)}".repeat(3).first_bytes(5) + " "
+}
+
+pub fn one_word_model(count: Size) -> Model {
+  Model.train(alphabet[..count].char_list()
+      .map(c => Sample { language: "{c}", text: word_of(c).repeat(200) })) catch e {
+    panic("{e}")
+  }
+}
+
+// "4A 2B" stands for four words of A and then two of B.
+pub fn message_of(runs: Str) -> Text {
+  runs.words()
+    .map(run => {
+      count = run[..run.size - 1].to_int() else panic("{run} has no count")
+      word_of(Char(run[run.size - 1])).repeat(count)
+    })
+    .join("")
+}
+
+// "P:AB Q:" stands for P, who reads A and B, and Q, who reads nothing.
+pub fn roster_of(entries: Str) -> List<Counselor> {
+  entries.words().map(entry => {
+    (name, reads) = entry.cut(':')
+    Counselor { name, languages: (reads else panic("no colon")).char_list().map(c => "{c}") }
+  })
 }
