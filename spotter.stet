@@ -22,6 +22,7 @@ pub type Counselor = routing.Counselor
 pub type LanguageLetters = routing.LanguageLetters
 pub type Overlook = routing.Overlook
 pub type Routing = routing.Routing
+pub type RoutingError = routing.RoutingError
 
 // How many bits of evidence it takes to switch language, from 10 to 1,000. A higher penalty gives
 // fewer false switches, and misses more short phrases.
@@ -219,7 +220,7 @@ pub fn Conversation.route(
   roster: [Counselor],
   overlook: Overlook = 0,
   present: Str? = none,
-) -> Routing {
+) -> Routing fails RoutingError {
   var tally = @finished
   tally.add_all(@message.decided())
   routing.route(tally.shares(), @names.value, roster, overlook, present)

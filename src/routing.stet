@@ -18,6 +18,18 @@ pub data Routing {
   is_doubtful: Bool,  // At least half of the letters are unknown, or there are none.
 }
 
+pub type RoutingError = repeated_name(Text) | no_such_language(Text) | not_on_roster(Text)
+
+RoutingError is Shown {
+  fn text(self) -> Text {
+    match self {
+      :repeated_name(name) => "two counselors are named {name}"
+      :no_such_language(language) => "the model has no language named {language}"
+      :not_on_roster(name) => "{name} has the conversation, but isn't on the roster"
+    }
+  }
+}
+
 // `languages` has the names of the shares' labels.
 pub fn route(
   shares: [Share],
@@ -25,7 +37,8 @@ pub fn route(
   roster: [Counselor],
   overlook: Overlook,
   present: Str?,
-) -> Routing {
+) -> Routing fails RoutingError {
+  check_roster(roster, languages, present)
   used = languages_in(shares, languages)
   needed = used.filter(each => each.letters > overlook or each == used[0])
   staying = roster.filter(counselor => counselor.name == present)
@@ -38,6 +51,22 @@ pub fn route(
     unknown_letters,
     is_doubtful: unknown_letters >= used.sum(each => each.letters),
   }
+}
+
+fn check_roster(roster: [Counselor], languages: [Text], present: Str?) fails RoutingError {
+  var names = Set<Text>()
+  for counselor in roster {
+    if names.has(counselor.name) { fail :repeated_name(counselor.name) }
+    names.add(counselor.name)
+  }
+
+  for counselor in roster {
+    for language in counselor.languages {
+      if not languages.has(language) { fail :no_such_language(language) }
+    }
+  }
+
+  if present is some(name) and not names.has(name) { fail :not_on_roster(name) }
 }
 
 fn languages_in(shares: [Share], languages: [Text]) -> List<LanguageLetters> {

@@ -1,5 +1,7 @@
 // Who should take a conversation, in cases that were worked out by hand.
-import ../spotter { Conversation, LanguageLetters, Routing }
+import ../spotter {
+  Conversation, Counselor, LanguageLetters, Overlook, Routing, RoutingError, Share,
+}
 import ./helpers { message_of, one_word_model, roster_of }
 
 fn conversation_of(messages: [Str]) -> Conversation {
@@ -91,4 +93,38 @@ test "a counselor may list no language, or one twice" {
   conversation = conversation_of(["2A 3B"])
   expect ask(conversation, "P: Q:AA R:B") == "team [R, Q]; needs B 15, A 10"
   expect ask(conversation, "P: Q:AA R:B", present: "P") == "team [P, R, Q]; needs B 15, A 10"
+}
+
+test "a faulty roster is refused, naming the fault, and the conversation goes on" {
+  var conversation = conversation_of(each([], ["4A 2B"]))
+  _ = conversation.push(message_of("17C"))
+  before = ask(conversation, "P:A Q:C")
+  expect ask(conversation, "P:A P:B") fails :repeated_name("P")
+  expect ask(conversation, "P:A Q: P:A") fails :repeated_name("P")
+  expect ask(conversation, "P:AG") fails :no_such_language("G")
+  expect ask(conversation, "P:a") fails :no_such_language("a")
+  expect conversation.route([
+    Counselor { name: "P", languages: ["unknown"] },
+  ]) fails :no_such_language("unknown")
+  expect ask(conversation, "P:A", present: "Z") fails :not_on_roster("Z")
+  expect ask(conversation, "P:A", present: "p") fails :not_on_roster("p")
+  expect ask(conversation, "", present: "P") fails :not_on_roster("P")
+  expect ask(conversation, "P:A Q:C") == before
+  expect conversation.finish().shares == [Share { label: :language(2), letters: 85, percent: 100 }]
+}
+
+test "of several faults, a name comes first, then a language, and then the present counselor" {
+  conversation = conversation_of(["1A"])
+  expect ask(conversation, "P:G Q: Q: P:", present: "Z") fails :repeated_name("Q")
+  expect ask(conversation, "P:AHG Q:I", present: "Z") fails :no_such_language("H")
+}
+
+test "a refusal's message names what's at fault" {
+  expect "{RoutingError.repeated_name("P")}" == "two counselors are named P"
+  expect "{RoutingError.no_such_language("G")}" == "the model has no language named G"
+  expect "{RoutingError.not_on_roster("Z")}" == "Z has the conversation, but isn't on the roster"
+}
+
+test "a negative number to overlook isn't accepted" {
+  expect Overlook.of(-1) is none and Overlook.of(0) == 0
 }
