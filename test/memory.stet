@@ -1,10 +1,10 @@
 // Checks that a conversation's memory doesn't grow, however long it goes on.
-import spotter { Conversation, Model, Sample }
+import spotter { Conversation, Counselor, Model, Sample }
 import unix { Process }
 import ../made_up
 
-// Each load has at least five million characters or messages, so keeping one byte for each
-// would pass this several times over.
+// Each load that is sent has at least five million characters or messages, so keeping one byte for
+// each would pass this several times over.
 const allowed_growth = 1_000_000
 
 fn peak_memory() -> Int {
@@ -22,12 +22,25 @@ fn send(edit conversation: Conversation, chunk: [u8], is_one_message: Bool) {
   _ = conversation.finish()
 }
 
+// Asks after each piece of one long message. The least allocation that was kept would be seen.
+fn keep_asking(edit conversation: Conversation, language: made_up.Language) {
+  roster: List<Counselor> = [Counselor { name: "Thandi", languages: [language.name] }]
+  chunk = language.text(4, 1) + " "
+  for _ in 0..200_000 {
+    _ = conversation.push(chunk)
+    _ = conversation.route(roster)
+  }
+
+  _ = conversation.finish()
+}
+
 fn main() {
   languages = made_up.languages()
   samples = languages.map(each => Sample { language: each.name, text: each.text(100, 0) })
   var conversation = Conversation.new(Model.train(samples))
   before = peak_memory()
 
+  keep_asking(edit conversation, languages[0])
   mixed = languages.map(each => each.text(4, 1) + ". ").join("")
   send(edit conversation, mixed, true)
   for unit in ["x", "x ", "7,", "語", "\u{301}", "\u{600}"] {
