@@ -46,17 +46,12 @@ None.
   it's given more.
 - Samples that name the same language are learned together. Training is refused if there are no
   samples, more than eleven languages, a language with no letters, or one named "unknown".
-- Routing counts the finished messages, and each word of the open one whose label is final.
-- A language is needed if it has more counted letters than the number to overlook. The largest
-  always is, and on a tie that's the first in the model's order. Unknown is never needed or missed.
+- If two languages tie for largest, the first in the model's order is the one that's always needed.
 - Of two teams of one size, the one that misses fewer letters is taken, overlooked ones included. If
   they still tie, it's the one with the earliest counselor on the roster whom the other lacks.
-- A team lists the counselor who already has the conversation first. The rest come by how many
-  counted letters each reads, most first, and then in roster order.
-- Needed and missed languages come in the order of shares.
-- An answer is doubtful if at least half of the counted letters are unknown, or none are counted.
-- Routing is refused for two counselors with one name, a language that the model lacks, or a present
-  counselor who isn't on the roster. If there are several faults, it names the first in that order,
-  and the earliest on the roster. Names match exactly, and "unknown" is no language.
+- Members who read equally many letters are listed in roster order.
+- A roster may be empty, and a counselor may list no language, or one twice.
+- Of several faults in a roster, a repeated name is reported first, then a language that the model
+  lacks, and then a present counselor who isn't on it. Of two alike, it's the earlier.
 - A negative number to overlook is the caller's mistake, which its type rules out.
 - A roster of 10,000 is answered within a second, even if all eleven languages are needed.

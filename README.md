@@ -1,13 +1,13 @@
 # spotter
 Marks where a message changes language, as its bytes arrive. You give it sample texts for up to
 eleven languages. It returns labeled spans and each language's share, in constant memory for each
-conversation. It was made so that a helpline can find a counselor who can read a whole message.
+conversation. It was made for a helpline, so it also finds the counselors who can read it all.
 
 ## Using it
 Add this folder to your project with `stet add PATH local/spotter`, and then:
 
 ```stet
-import local/spotter { Conversation, Model, Sample }
+import local/spotter { Conversation, Counselor, Model, Sample }
 
 fn main() {
   // Real samples should be far longer than these.
@@ -26,6 +26,15 @@ fn main() {
   }
 
   for share in report.shares { Console.print("{model.name(share.label)} {share.percent}%") }
+
+  routing = conversation.route([
+    Counselor { name: "Anna", languages: ["English"] },
+    Counselor { name: "Sipho", languages: ["isiZulu", "English"] },
+  ])
+
+  for member in routing.team { Console.print("Call {member.name}") }
+  for each in routing.missed { Console.print("Nobody on the team reads {each.language}") }
+  if routing.is_doubtful { Console.print("Ask which language they prefer") }
 }
 ```
 ```text
@@ -33,6 +42,7 @@ fn main() {
 16..32 isiZulu
 isiZulu 58%
 English 42%
+Call Sipho
 ```
 
 | Call | What it does |
@@ -43,6 +53,7 @@ English 42%
 | `conversation.current_label()` | The label of the span that's still open, once that's decided. |
 | `conversation.finish()` | Ends the message, and returns its remaining spans and its shares. |
 | `conversation.shares()` | The shares of all the finished messages together. |
+| `conversation.route(roster, overlook, present)` | Who should take the conversation. See Routing, below. |
 | `model.label(text)` | Returns all the spans and shares of one whole message. |
 | `model.name(label)` | A label's language, or "unknown". |
 
@@ -61,6 +72,26 @@ English. One or two words alone are often unknown.
 and a language can hide behind a comma that has no space. Styled letters, such as `𝐛𝐨𝐥𝐝` or
 `ｗｉｄｅ`, aren't read as plain ones, so they're unknown.
 
+## Routing
+Call `route` at any moment, with the counselors who are free, in your order of preference. It counts
+the letters of the finished messages, and of each word in the open one whose label is final, which
+is all but the last 15. Two arguments are optional:
+- `overlook` is a number of letters, 0 or more, and 0 by default. A language is *needed* if it has
+  more than that, so a stray word needn't call in a second person. The largest is always needed.
+- `present` names the counselor who already has the conversation. They stay, whatever they read.
+
+| In the answer | What it is |
+|-|-|
+| `team` | The fewest counselors who read every needed language that anybody on the roster reads. It may be empty. The present counselor comes first, and the rest by how many letters they read. |
+| `needed` | The needed languages with their letters, in the order of shares. |
+| `missed` | The same for each language that has letters and that no member reads, needed or not. |
+| `unknown_letters` | How many counted letters are unknown. They're never needed or missed. |
+| `is_doubtful` | At least half of the counted letters are unknown, or none are counted. There's still a team, but ask the person which language they prefer. |
+
+It fails with a `RoutingError` that names the fault: `:repeated_name` for two counselors with one
+name, `:no_such_language` for one that the model lacks, or `:not_on_roster` for the present
+counselor. Names match exactly, and "unknown" is no language. NOTES.md says how ties are broken.
+
 ## How it works
 Each run of three bytes in a word has a row of one-byte costs: one for each language, and one for
 unknown text. One vector addition scores them all. After each word, a Viterbi search extends the
@@ -70,6 +101,9 @@ out of it.
 
 On one core of a 2 GHz Xeon, bench/main.stet labels 70 to 100 MB a second, and trains on 840 KB in
 under 0.2 s.
+
+Routing works out the best team for every set of the conversation's languages, each from those for
+smaller sets. With all eleven and a roster of 10,000, that takes about 10 ms at worst.
 
 ## What's proved, and what's tested
 **Proved,** for any model and any bytes, however they're cut into chunks:
