@@ -9,10 +9,10 @@ import ./src/decoder { max_size }
 import ./src/message { Message }
 import ./src/outline { Settings }
 import ./src/reading { letter_starts, significant }
-import ./src/routing
+import ./src/routing { Counted, is_answer, is_valid }
 import ./src/search
 import ./src/shares { Tally, adds_up, are_fair, are_shares_of }
-import ./src/spans { are_labeled, covers, divide_letters, runs_of }
+import ./src/spans { are_labeled, covers, divide_letters, is_label, runs_of }
 import ./src/tables { Counts, Tables }
 
 pub type Label = spans.Label
@@ -59,6 +59,7 @@ pub type Model {
   tables: Frozen<Tables>,
 }
   claim @languages.size == @tables.languages and @names.value == @languages
+  claim @languages.all_distinct(name => name)
 
 pub fn Model.train(samples: [Sample]) -> Model fails TrainingError {
   var counts = Map<Text, Counts>()
@@ -100,6 +101,7 @@ pub type Conversation {
   claim @message.is_sound(@tables.value)
   claim @message.settings.penalty == @switch_penalty and @model.tables.value == @tables.value
   claim @names.value == @model.languages
+  claim every span in @finished.counted { is_label(span.label, @tables.languages) }
 
 // What's known of a message once it has ended. `spans` has those that no `push` returned, and
 // `shares` is of the whole message, with the largest first.
@@ -221,9 +223,23 @@ pub fn Conversation.route(
   overlook: Overlook = 0,
   present: Str? = none,
 ) -> Routing fails RoutingError {
+  claim succeeds == is_valid(roster, @model.languages, present)
+  claim if succeeds { is_answer(result, @counted(), roster, overlook, present) }
+  claim never panics
+  claim terminates
+
+  routing.route(@counted(), @names.value, roster, overlook, present)
+}
+
+// The letters of the finished messages, and of the open one's words whose labels are final.
+fn Conversation.counted(self) -> Counted {
+  claim result.is_of(@history() + @message.decided_spans(), @model.languages) and result.is_sound()
+  claim never panics
+  claim terminates
+
   var tally = @finished
   tally.add_all(@message.decided())
-  routing.route(tally.shares(), @names.value, roster, overlook, present)
+  routing.count(tally, @names.value)
 }
 
 // Labels a whole message, and returns all of its spans.

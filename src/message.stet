@@ -141,8 +141,26 @@ inline fn Message.end_last_span(
 
 pub fn Message.current_label(self) -> Label? { @open.decided_label() }
 
+// The spans that have ended, and the open one with the letters that it has so far.
+pub spec fn Message.decided_spans(self) -> [Span] {
+  @ended()
+    + if @current_label() is not none and @covered() < @text().size {
+      [@open.up_to(@reader.decoder.size)]
+    } else {
+      []
+    }
+}
+
 // The letters of the words whose labels are final, even if their span hasn't ended.
 pub fn Message.decided(self) -> Tally {
+  proved require @is_sound(@settings.tables) and @text().size <= max_size
+  claim result.counted == @decided_spans()
+  claim result.letters() == letters_in(@given[..max(@words - delay, 0)]) <= @text().size
+  claim every span in result.counted { spans.is_label(span.label, @settings.tables.languages) }
+  claim never panics
+
+  proof reading.letters_rise(@text())
+  proof spans.starts_before_the_next_letter(@open, @starts(), @text().size)
   var tally = @tally
   if @current_label() is not none { tally.add(@open.up_to(@reader.decoder.size)) }
   tally

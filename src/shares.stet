@@ -98,7 +98,7 @@ pub spec fn Tally.label_count(self) -> Int {
 // A share for each label that has a letter, with the largest first.
 pub fn Tally.shares(self) -> List<Share> {
   claim are_shares_of(result, @counted) and adds_up(result) and are_fair(result)
-  claim result.size == @label_count()
+  claim result.size == @label_count() and result.sum(share => share.letters) == @letters()
   claim never panics
   claim terminates
 

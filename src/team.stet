@@ -2,6 +2,9 @@
 //
 // Taking whoever reads the most can make a team too large. But eleven languages have only 2,048
 // sets, so this works out the best team for every set, each from those for smaller sets.
+part proofs/team
+
+import ./decoder { max_size }
 import ./tables { max_languages }
 
 // Bit i stands for the language at position i in some list. A counselor is just a set here.
@@ -16,9 +19,13 @@ pub fn has(set: LanguageSet, i: Int) -> Bool {
 // The positions of the items that pass the test.
 pub fn set_where<T>(items: [T], is_wanted: fn(T) -> Bool) -> LanguageSet {
   require items.size <= max_languages
+  claim every i in 0..max_languages { has(result, i) == (i < items.size and is_wanted(items[i])) }
 
   var set: LanguageSet = 0
   for i, item in items {
+    invariant every j in 0..max_languages { has(set, j) == (j < i and is_wanted(items[j])) }
+
+    proof adding(set, i)
     if is_wanted(item) { set |= 1 << i }
   }
 
@@ -27,14 +34,76 @@ pub fn set_where<T>(items: [T], is_wanted: fn(T) -> Bool) -> LanguageSet {
 
 // `letters` has each language's count.
 pub fn letters_of(set: LanguageSet, letters: [Int]) -> Int {
-  require letters.size <= max_languages
+  proved require are_counts(letters)
+  claim result == missed_by([], set, letters)
+  claim never panics
 
   var total = 0
   for i, count in letters {
+    invariant total == missed_by([], set, letters[..i]) and 0 <= total <= i * max_size
+
     if has(set, i) { total += count }
   }
 
   total
+}
+
+pub spec fn are_counts(letters: [Int]) -> Bool {
+  letters.size <= max_languages and every count in letters { 0 <= count <= max_size }
+}
+
+pub spec fn any_has(sets: [LanguageSet], i: Int) -> Bool {
+  0 <= i < max_languages and any set in sets { has(set, i) }
+}
+
+pub spec fn is_left(i: Int, members: [LanguageSet], unread: LanguageSet) -> Bool {
+  0 <= i < max_languages and has(unread, i) and not any_has(members, i)
+}
+
+// The letters of the languages in `unread` that no member reads.
+pub spec fn missed_by(members: [LanguageSet], unread: LanguageSet, letters: [Int]) -> Int {
+  decreases letters.size
+
+  last = letters.last() else return 0
+  missed_by(members, unread, letters[..letters.size - 1])
+    + if is_left(letters.size - 1, members, unread) { last } else { 0 }
+}
+
+// The members are on the roster, and leave no needed language unread that somebody on it reads.
+pub spec fn would_do(
+  members: [LanguageSet],
+  roster: [LanguageSet],
+  unread: LanguageSet,
+  needed: LanguageSet,
+) -> Bool {
+  (every member in members { roster.has(member) }) and every i in 0..max_languages {
+    if has(needed, i) and any_has(roster, i) { not is_left(i, members, unread) }
+  }
+}
+
+// They would do, no smaller team would, and none of their size misses fewer letters.
+pub spec fn is_best(
+  members: [LanguageSet],
+  roster: [LanguageSet],
+  unread: LanguageSet,
+  needed: LanguageSet,
+  letters: [Int],
+) -> Bool {
+  opaque
+
+  would_do(members, roster, unread, needed) and every other: List<LanguageSet> {
+    if would_do(other, roster, unread, needed) { is_no_worse(members, other, unread, letters) }
+  }
+}
+
+pub spec fn is_no_worse(
+  a: [LanguageSet],
+  b: [LanguageSet],
+  unread: LanguageSet,
+  letters: [Int],
+) -> Bool {
+  a.size < b.size
+    or (a.size == b.size and missed_by(a, unread, letters) <= missed_by(b, unread, letters))
 }
 
 type Team { members: List<LanguageSet>, missed_letters: Int }
@@ -48,15 +117,23 @@ pub fn smallest(
   needed: LanguageSet,
   letters: [Int],
 ) -> List<LanguageSet> {
+  proved require are_counts(letters)
+  claim is_best(result, roster, unread, needed, letters)
+  claim never panics
+  claim terminates
+
   // However long the roster is, only the first counselor with each set can be chosen.
   candidates = Set.of(roster).keys()
 
   // Taking languages out of a set makes it a lower number, whose team is already known.
   var best = List<Team>()
   for left in 0..unread + 1 {
+    invariant best.size == left and are_best(best, candidates, needed, letters)
+
     best.push(best_team(candidates, left, needed, letters, best))
   }
 
+  proof same_roster(best[unread].members, candidates, roster, unread, needed, letters)
   best[unread].members
 }
 
@@ -68,11 +145,23 @@ fn best_team(
   letters: [Int],
   best: [Team],
 ) -> Team {
+  proved require are_counts(letters) and best.size == unread
+  proved require are_best(best, candidates, needed, letters)
+  claim is_best(result.members, candidates, unread, needed, letters)
+  claim result.missed_letters == missed_by(result.members, unread, letters)
+  claim never panics
+
   // In a smallest team, everyone adds a needed language. Of those who tie, min_by takes the first.
   helpers = candidates.filter(reads => reads & unread & needed != 0)
+  prove every reads in helpers { 0 <= unread & ~reads < unread } by {
+    helping(reads, unread, needed)
+  }
+
+  proof if helpers.size == 0 { nobody_helps(candidates, unread, needed, letters) }
   first = helpers.min_by(reads => best[unread & ~reads].cost())
     else return Team { members: [], missed_letters: letters_of(unread, letters) }
   rest = best[unread & ~first]
+  proof best_helper_leads(first, candidates, unread, needed, letters, best)
   Team { members: [first] + rest.members, missed_letters: rest.missed_letters }
 }
 

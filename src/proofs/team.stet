@@ -1,0 +1,182 @@
+// Why the best team for a set is one helper and the best team for what that helper leaves.
+part of team
+
+spec fn are_best(best: [Team], roster: [LanguageSet], needed: LanguageSet, letters: [Int]) -> Bool {
+  best.size <= 1 << max_languages and every unread in 0..best.size {
+    is_best(best[unread].members, roster, unread, needed, letters)
+      and best[unread].missed_letters == missed_by(best[unread].members, unread, letters)
+  }
+}
+
+proof fn adding(set: LanguageSet, i: Int) {
+  require 0 <= i < max_languages
+  claim 0 <= set | (1 << i) < 1 << max_languages
+  claim every j in 0..max_languages { has(set | (1 << i), j) == (has(set, j) or j == i) }
+}
+
+proof fn helping(reads: LanguageSet, unread: LanguageSet, needed: LanguageSet) {
+  claim 0 <= unread & ~reads <= unread
+  claim if reads & unread & needed != 0 { unread & ~reads < unread }
+  claim every i in 0..max_languages {
+    has(unread & ~reads, i) == (has(unread, i) and not has(reads, i))
+  }
+
+  claim (reads & unread & needed != 0)
+    == any i in 0..max_languages { has(reads, i) and has(unread, i) and has(needed, i) }
+}
+
+proof fn miss_alike(
+  a: [LanguageSet],
+  a_unread: LanguageSet,
+  b: [LanguageSet],
+  b_unread: LanguageSet,
+  letters: [Int],
+) {
+  require every i in 0..max_languages { is_left(i, a, a_unread) == is_left(i, b, b_unread) }
+  decreases letters.size
+  claim missed_by(a, a_unread, letters) == missed_by(b, b_unread, letters)
+
+  if letters.size > 0 {
+    miss_alike(a, a_unread, b, b_unread, letters[..letters.size - 1])
+  }
+}
+
+// A team is as good as the rest of it is for what one member leaves.
+proof fn one_and_the_rest(
+  members: [LanguageSet],
+  at: Int,
+  roster: [LanguageSet],
+  unread: LanguageSet,
+  needed: LanguageSet,
+  letters: [Int],
+) {
+  spec rest = members.without(at)
+  spec left = unread & ~members[at]
+
+  require 0 <= at < members.size, roster.has(members[at])
+
+  claim would_do(members, roster, unread, needed) == would_do(rest, roster, left, needed)
+  claim missed_by(members, unread, letters) == missed_by(rest, left, letters)
+
+  helping(members[at], unread, needed)
+  prove every j in 0..members.size {
+    j == at or members[j] == rest[if j < at { j } else { j - 1 }]
+  }
+
+  prove every i in 0..max_languages { is_left(i, members, unread) == is_left(i, rest, left) }
+  miss_alike(members, unread, rest, left, letters)
+}
+
+proof fn nobody_helps(
+  roster: [LanguageSet],
+  unread: LanguageSet,
+  needed: LanguageSet,
+  letters: [Int],
+) {
+  require every reads in roster { reads & unread & needed == 0 }
+  claim is_best([], roster, unread, needed, letters)
+
+  prove every reads in roster {
+    every i in 0..max_languages { not (has(reads, i) and has(unread, i) and has(needed, i)) }
+  } by {
+    helping(reads, unread, needed)
+  }
+}
+
+proof fn best_helper_leads(
+  first: LanguageSet,
+  roster: [LanguageSet],
+  unread: LanguageSet,
+  needed: LanguageSet,
+  letters: [Int],
+  best: [Team],
+) {
+  spec rest = best[unread & ~first]
+  spec members = [first] + rest.members
+
+  require best.size == unread, are_best(best, roster, needed, letters)
+  require roster.has(first), first & unread & needed != 0, 0 <= unread & ~first < unread
+  require every reads in roster {
+    if reads & unread & needed != 0 {
+      0 <= unread & ~reads < unread and rest.costs_no_more_than(best[unread & ~reads])
+    }
+  }
+
+  claim is_best(members, roster, unread, needed, letters)
+  claim missed_by(members, unread, letters) == rest.missed_letters
+
+  prove members.without(0) == rest.members
+  one_and_the_rest(members, 0, roster, unread, needed, letters)
+  prove would_do(members, roster, unread, needed)
+  prove every other: List<LanguageSet> {
+    if would_do(other, roster, unread, needed) { is_no_worse(members, other, unread, letters) }
+  } by {
+    if would_do(other, roster, unread, needed) {
+      at = a_helper(other, first, roster, unread, needed)
+      one_and_the_rest(other, at, roster, unread, needed, letters)
+      left = unread & ~other[at]
+      prove rest.costs_no_more_than(best[left])
+      beats(best[left].members, other.without(at), roster, left, needed, letters)
+    }
+  }
+}
+
+spec fn Team.costs_no_more_than(self, other: Team) -> Bool {
+  @members.size < other.members.size
+    or (@members.size == other.members.size and @missed_letters <= other.missed_letters)
+}
+
+// If anybody on the roster helps, so does a member of any team that would do.
+spec fn a_helper(
+  members: [LanguageSet],
+  helper: LanguageSet,
+  roster: [LanguageSet],
+  unread: LanguageSet,
+  needed: LanguageSet,
+) -> Int {
+  require would_do(members, roster, unread, needed)
+  require roster.has(helper), helper & unread & needed != 0
+  claim 0 <= result < members.size and members[result] & unread & needed != 0
+
+  proof helping(helper, unread, needed)
+  prove every reads in members {
+    every i in 0..max_languages {
+      if has(reads, i) and has(unread, i) and has(needed, i) { reads & unread & needed != 0 }
+    }
+  } by {
+    helping(reads, unread, needed)
+  }
+
+  members.find_where(reads => reads & unread & needed != 0) else 0
+}
+
+pub proof fn beats(
+  members: [LanguageSet],
+  other: [LanguageSet],
+  roster: [LanguageSet],
+  unread: LanguageSet,
+  needed: LanguageSet,
+  letters: [Int],
+) {
+  require is_best(members, roster, unread, needed, letters), would_do(other, roster, unread, needed)
+  require other.size <= 1 << 48
+  claim is_no_worse(members, other, unread, letters)
+}
+
+proof fn same_roster(
+  members: [LanguageSet],
+  a: [LanguageSet],
+  b: [LanguageSet],
+  unread: LanguageSet,
+  needed: LanguageSet,
+  letters: [Int],
+) {
+  require is_best(members, a, unread, needed, letters)
+  require (every set in a { b.has(set) }), every set in b { a.has(set) }
+  claim is_best(members, b, unread, needed, letters)
+
+  prove every i in 0..max_languages { any_has(a, i) == any_has(b, i) }
+  prove every other: List<LanguageSet> {
+    would_do(other, a, unread, needed) == would_do(other, b, unread, needed)
+  }
+}
