@@ -3,7 +3,7 @@ part proofs/routing
 
 import ./decoder { max_size }
 import ./shares { Share, Tally, are_fair, are_shares_of, letters_under }
-import ./spans { Label, Span, is_label, letters_in }
+import ./spans { Span, is_label, letters_in }
 import ./tables { max_languages }
 import ./team { LanguageSet, has, letters_of, set_where }
 
@@ -38,8 +38,8 @@ RoutingError is Shown {
 // The languages that have letters, in the order of shares, and the letters that are unknown.
 pub data Counted { used: List<LanguageLetters>, unknown: Int }
 
-// Each language that has a letter in the spans is listed once, with all of its letters, and the
-// largest is first. `languages` has the names of the spans' labels.
+// Each language that has a letter in the spans is listed once, with all of its letters.
+// `languages` has the names of the spans' labels.
 pub spec fn Counted.is_of(self, spans: [Span], languages: [Text]) -> Bool {
   (every each in @used {
     any i, name in languages {
@@ -58,6 +58,7 @@ pub spec fn Counted.is_of(self, spans: [Span], languages: [Text]) -> Bool {
 
 pub spec fn Counted.total(self) -> Int { @used.sum(each => each.letters) + @unknown }
 
+// Each listed language has a letter, the largest is first, and no sum can overflow.
 pub spec fn Counted.is_sound(self) -> Bool {
   are_counts(@used) and @unknown >= 0 and @total() <= max_size and every j in 0..@used.size {
     every i in 0..j { @used[i].letters >= @used[j].letters }
@@ -142,9 +143,9 @@ pub fn count(tally: Tally, languages: [Text]) -> Counted {
   claim terminates
 
   all = tally.shares()
-  proof shares_have_labels(all, tally.counted, languages.size)
   var used = List<LanguageLetters>(), unknown = 0
   for at, share in all {
+    // Each language's share so far is listed under its name, and the order is kept.
     invariant are_named(used, all[..at], languages)
     invariant used.sum(each => each.letters) + unknown == all[..at].sum(each => each.letters)
     invariant unknown
@@ -199,7 +200,6 @@ fn check_roster(roster: [Counselor], languages: [Text], present: Str?) fails Rou
   var names = Set<Text>()
   for at, counselor in roster {
     invariant roster[..at].all_distinct(each => each.name)
-    invariant every each in roster[..at] { names.has(each.name) }
     invariant every name in names {
       any each in roster[..at] { each.name == name }
     }

@@ -23,9 +23,6 @@ pub fn set_where<T>(items: [T], is_wanted: fn(T) -> Bool) -> LanguageSet {
 
   var set: LanguageSet = 0
   for i, item in items {
-    invariant every j in 0..max_languages { has(set, j) == (j < i and is_wanted(items[j])) }
-
-    proof adding(set, i)
     if is_wanted(item) { set |= 1 << i }
   }
 
@@ -128,6 +125,7 @@ pub fn smallest(
   // Taking languages out of a set makes it a lower number, whose team is already known.
   var best = List<Team>()
   for left in 0..unread + 1 {
+    // The table so far is right, which is all that the next entry relies on.
     invariant best.size == left and are_best(best, candidates, needed, letters)
 
     best.push(best_team(candidates, left, needed, letters, best))
@@ -153,11 +151,8 @@ fn best_team(
 
   // In a smallest team, everyone adds a needed language. Of those who tie, min_by takes the first.
   helpers = candidates.filter(reads => reads & unread & needed != 0)
-  prove every reads in helpers { 0 <= unread & ~reads < unread } by {
-    helping(reads, unread, needed)
-  }
+  prove every reads in helpers { 0 <= unread & ~reads < unread }
 
-  proof if helpers.size == 0 { nobody_helps(candidates, unread, needed, letters) }
   first = helpers.min_by(reads => best[unread & ~reads].cost())
     else return Team { members: [], missed_letters: letters_of(unread, letters) }
   rest = best[unread & ~first]

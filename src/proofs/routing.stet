@@ -1,25 +1,6 @@
 // How shares become named languages, and how counselors match their sets of languages.
 part of routing
 
-proof fn shares_have_labels(all: [Share], spans: [Span], languages: Int) {
-  require are_shares_of(all, spans)
-  require every span in spans { span.letters >= 0 and is_label(span.label, languages) }
-  claim every share in all { is_label(share.label, languages) } by {
-    has_a_span(spans, share.label)
-  }
-}
-
-proof fn has_a_span(spans: [Span], label: Label) {
-  require every span in spans { span.letters >= 0 }
-  decreases spans.size
-  claim letters_under(spans, label) >= 0
-  claim if letters_under(spans, label) > 0 {
-    any span in spans { span.label == label and span.letters > 0 }
-  }
-
-  if spans.size > 0 { has_a_span(spans[..spans.size - 1], label) }
-}
-
 spec fn names(each: LanguageLetters, share: Share, languages: [Text]) -> Bool {
   share.label is :language(i)
     and 0 <= i < languages.size
@@ -71,14 +52,11 @@ proof fn all_are_named(
     if letters_under(spans, :language(i)) > 0 {
       any each in used { each.language == name }
     }
-  } by {
-    has_a_span(spans, :language(i))
   }
 
   claim letters_under(spans, :unknown) == 0 or any share in all { share.label is :unknown }
   claim used.size <= languages.size
 
-  has_a_span(spans, :unknown)
   pigeonhole_in_range(
     used,
     each => languages.find_where(name => name == each.language) else -1,
@@ -178,15 +156,7 @@ proof fn no_group_is_better(
   at = other.find_where(member => member.name == present)
   joining = if at is some(i) { other.without(i) } else { other }
   prove joining.size + problem.staying.size == other.size
-  prove every member in joining { other.has(member) }
   prove every one in problem.staying { at is some(i) and other[i] == one }
-  prove every j in 0..other.size {
-    if at is some(i) {
-      j == i or other[j] == joining[if j < i { j } else { j - 1 }]
-    } else {
-      other[j] == joining[j]
-    }
-  }
 
   prove every i in 0..problem.used.size {
     is_read_by(other, problem.used[i].language)
@@ -199,12 +169,7 @@ proof fn no_group_is_better(
     problem.sets.has(members[j]) and stands_for(members[j], joining[j], problem.used)
   }
 
-  prove every i in 0..problem.used.size {
-    team.any_has(members, i) == is_read_by(joining, problem.used[i].language)
-  }
-
   do_alike(problem, other, members, present)
-  team.beats(chosen, members, problem.sets, problem.unread, problem.wanted, problem.letters)
 }
 
 proof fn best_sets_make_best_team(

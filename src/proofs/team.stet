@@ -8,12 +8,6 @@ spec fn are_best(best: [Team], roster: [LanguageSet], needed: LanguageSet, lette
   }
 }
 
-proof fn adding(set: LanguageSet, i: Int) {
-  require 0 <= i < max_languages
-  claim 0 <= set | (1 << i) < 1 << max_languages
-  claim every j in 0..max_languages { has(set | (1 << i), j) == (has(set, j) or j == i) }
-}
-
 proof fn helping(reads: LanguageSet, unread: LanguageSet, needed: LanguageSet) {
   claim 0 <= unread & ~reads <= unread
   claim if reads & unread & needed != 0 { unread & ~reads < unread }
@@ -23,22 +17,6 @@ proof fn helping(reads: LanguageSet, unread: LanguageSet, needed: LanguageSet) {
 
   claim (reads & unread & needed != 0)
     == any i in 0..max_languages { has(reads, i) and has(unread, i) and has(needed, i) }
-}
-
-proof fn miss_alike(
-  a: [LanguageSet],
-  a_unread: LanguageSet,
-  b: [LanguageSet],
-  b_unread: LanguageSet,
-  letters: [Int],
-) {
-  require every i in 0..max_languages { is_left(i, a, a_unread) == is_left(i, b, b_unread) }
-  decreases letters.size
-  claim missed_by(a, a_unread, letters) == missed_by(b, b_unread, letters)
-
-  if letters.size > 0 {
-    miss_alike(a, a_unread, b, b_unread, letters[..letters.size - 1])
-  }
 }
 
 // A team is as good as the rest of it is for what one member leaves.
@@ -57,30 +35,6 @@ proof fn one_and_the_rest(
 
   claim would_do(members, roster, unread, needed) == would_do(rest, roster, left, needed)
   claim missed_by(members, unread, letters) == missed_by(rest, left, letters)
-
-  helping(members[at], unread, needed)
-  prove every j in 0..members.size {
-    j == at or members[j] == rest[if j < at { j } else { j - 1 }]
-  }
-
-  prove every i in 0..max_languages { is_left(i, members, unread) == is_left(i, rest, left) }
-  miss_alike(members, unread, rest, left, letters)
-}
-
-proof fn nobody_helps(
-  roster: [LanguageSet],
-  unread: LanguageSet,
-  needed: LanguageSet,
-  letters: [Int],
-) {
-  require every reads in roster { reads & unread & needed == 0 }
-  claim is_best([], roster, unread, needed, letters)
-
-  prove every reads in roster {
-    every i in 0..max_languages { not (has(reads, i) and has(unread, i) and has(needed, i)) }
-  } by {
-    helping(reads, unread, needed)
-  }
 }
 
 proof fn best_helper_leads(
@@ -107,7 +61,6 @@ proof fn best_helper_leads(
 
   prove members.without(0) == rest.members
   one_and_the_rest(members, 0, roster, unread, needed, letters)
-  prove would_do(members, roster, unread, needed)
   prove every other: List<LanguageSet> {
     if would_do(other, roster, unread, needed) { is_no_worse(members, other, unread, letters) }
   } by {
@@ -115,7 +68,6 @@ proof fn best_helper_leads(
       at = a_helper(other, first, roster, unread, needed)
       one_and_the_rest(other, at, roster, unread, needed, letters)
       left = unread & ~other[at]
-      prove rest.costs_no_more_than(best[left])
       beats(best[left].members, other.without(at), roster, left, needed, letters)
     }
   }
@@ -175,7 +127,6 @@ proof fn same_roster(
   require (every set in a { b.has(set) }), every set in b { a.has(set) }
   claim is_best(members, b, unread, needed, letters)
 
-  prove every i in 0..max_languages { any_has(a, i) == any_has(b, i) }
   prove every other: List<LanguageSet> {
     would_do(other, a, unread, needed) == would_do(other, b, unread, needed)
   }
