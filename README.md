@@ -123,12 +123,23 @@ smaller sets. With all eleven and a roster of 10,000, that takes about 10 ms at 
   it.
 - A word's costs are the exact sums of its rows in the tables, for its first 128 bytes, and no sum
   in the search wraps.
-- `push`, `finish`, `shares` and `label` always return. The one exception is checked on each call: a
-  conversation panics if it's given more than 2^56 bytes in all.
+- `push`, `finish`, `shares`, `route` and `label` always return. The one exception is checked on
+  each call: a conversation panics if it's given more than 2^56 bytes in all.
 
-The claims are in spotter.stet, and proved.stet draws laws about whole messages from them. They
-trust Stet's own libraries. A program that imports the package proves some of them again, which adds
-a minute or two to its first `stet prove`.
+**Proved of routing,** for any conversation and any roster:
+- The counted letters are those of the spans so far, including the open one. Each is read by a
+  member of the team, reported as missed, or reported as unknown, and only one of these.
+- The needed languages are a largest one and those with more letters than are overlooked. They and
+  the missed ones come largest first. An answer is doubtful just when at least half is unknown.
+- The team is from the roster, and reads every needed language that anybody on it reads. A present
+  counselor is its first member. No smaller team would do all that, and no such team of its size
+  misses fewer letters.
+- A roster is refused just when it has one of the three faults.
+- Asking changes nothing, since the compiler only lets `route` read the conversation.
+
+The claims are in spotter.stet, with routing's terms in src/routing.stet, and proved.stet draws laws
+about whole messages from them. They trust Stet's own libraries. A program that imports the package
+proves some of them again, which adds a minute or two to its first `stet prove`.
 
 **Where the proofs stop.** They don't say that a label is the right one: a search that called
 everything unknown, ignored the penalty or swapped two languages would satisfy them. They also take
@@ -147,7 +158,12 @@ proved. For other scripts, tests try every character in Unicode.
   one, two and eleven languages.
 - `current_label` has an answer as soon as the delay has passed.
 - Equal shares come in the model's order, and the largest remainders are the ones rounded up.
-- Memory stays constant: test/memory.stet fails if it grows by 1 MB over 320 MB of messages, long,
-  short and hostile. The compiler also checks that scoring words and searching allocate nothing.
+- Routing counts all but the last 15 words of the open message, under the labels that they end with.
+- Ties between teams or languages, and the order of the members who join, agree with a plain router
+  that tries every group. A refusal names the right fault.
+- A roster of 10,000 is answered within a second, which test/large_roster.stet checks.
+- Memory stays constant: test/memory.stet fails if it grows by 1 MB over 200,000 calls of `route`
+  and 320 MB of messages, long, short and hostile. The compiler also checks that scoring words and
+  searching allocate nothing.
 - Training accepts any sample that has a letter. Its indexes and sizes are checked at run time, and
   so is the label that's given to `model.name`, which has to come from that model.
