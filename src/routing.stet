@@ -162,7 +162,7 @@ pub fn count(tally: Tally, languages: [Text]) -> Counted {
     }
   }
 
-  proof all_are_named(used, unknown, all, tally.counted, languages)
+  proof all_are_named(used, all, tally.counted, languages)
   Counted { used, unknown }
 }
 

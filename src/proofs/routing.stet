@@ -33,15 +33,9 @@ proof fn one_more_share(used: [LanguageLetters], all: [Share], at: Int, language
   prove every i in 0..at { all[i].letters >= all[at].letters }
 }
 
-proof fn all_are_named(
-  used: [LanguageLetters],
-  unknown: Int,
-  all: [Share],
-  spans: [Span],
-  languages: [Text],
-) {
+proof fn all_are_named(used: [LanguageLetters], all: [Share], spans: [Span], languages: [Text]) {
   require are_named(used, all, languages), are_shares_of(all, spans)
-  require every span in spans { span.letters >= 0 }
+  require languages.size <= max_languages, every span in spans { span.letters >= 0 }
   claim every each in used {
     each.letters > 0 and any i, name in languages {
       each.language == name and each.letters == letters_under(spans, :language(i))
@@ -203,6 +197,8 @@ proof fn best_sets_make_best_team(
         or is_read_by(joining, problem.used[i].language))
   }
 
+  // Whoever stays is the first member. A program that imports the package can't find that alone.
+  prove present is none or (members.size > 0 and members[0].name == present)
   do_alike(problem, members, chosen, present)
   prove every other: List<Counselor> {
     if would_do(other, problem.roster, problem.needed, present) {
