@@ -103,7 +103,7 @@ On one core of a 2 GHz Xeon, bench/main.stet labels 70 to 100 MB a second, and t
 under 0.2 s.
 
 Routing works out the best team for every set of the conversation's languages, each from those for
-smaller sets. With all eleven and a roster of 10,000, that takes about 10 ms at worst.
+smaller sets. With all eleven and a roster of 10,000, that takes under 15 ms.
 
 ## What's proved, and what's tested
 **Proved,** for any model and any bytes, however they're cut into chunks:
