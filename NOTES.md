@@ -18,14 +18,18 @@ None.
 11. No language that I need is missed if anybody on the roster reads it, and no smaller team would
     do. The counselor who already has my conversation stays, even if a team without them is smaller.
 12. Asking who should take my conversation changes nothing in it.
+13. A quote, bracket or digit that I type between a space and a word is in that word's span.
+14. Where a span begins changes no letter's label, and so no share and no routing.
 
 ## Other rules
 - Only whitespace ends a word. Emoji, symbols, invisible characters and invalid UTF-8 are skipped,
   as digits and punctuation are. So are signs that Unicode calls letters but gives no script, such
   as the apostrophe `ʼ`, and `ŉ` is read as `n`. Two invisible characters do count as letters:
   U+115F and U+1160, which stand for the missing part of a Korean syllable.
-- A span begins at a word's first letter, so the spaces, digits and punctuation between two
-  languages go with the earlier one. Those at the start of a message go with its first word.
+- A span begins just after the last whitespace before its first word, whatever its label. The first
+  span begins at 0, and one inside a long run with no whitespace begins at its first letter.
+- An accent, a joiner or a skin tone that's typed straight after a space makes one character with
+  that space, so by rule 2 it stays in the earlier span. Nothing joins a tab or a line break.
 - Once a word has 32 bytes, it's cut at the next letter that doesn't follow an accent or join the
   letter before, and each piece counts as a word. So text with no spaces can still change language.
   Past 128 bytes, a word that can't be cut isn't scored.
