@@ -61,6 +61,16 @@ Offsets are in bytes, and shares are of letters. demo/main.stet is a longer exam
 `stet build demo/main.stet -o tmp/demo` builds. No real language comes with the package, but
 made_up.stet invents some for your tests.
 
+**Where a span begins.** A message's first span begins at 0. Each later one begins just after the
+last whitespace before its first word, so it has whatever is typed against the front of that word:
+quotes, brackets, apostrophes, digits, emoji, even bytes that aren't valid text. In
+`help me, - (ndicela uncedo)`, the second span is `(ndicela uncedo)`. The earlier span keeps the
+whitespace, what's typed against its own last word, and anything with no letters that stands alone.
+Quotes and brackets aren't matched in pairs. There are two exceptions:
+- If the label changes inside a long run with no whitespace, the span begins at its first letter.
+- An accent, a joiner or a skin tone that's typed straight after a space makes one character with
+  it. A span never splits a character, so it begins after that.
+
 **Samples.** Give each language at least a few thousand letters of the kind of text that you expect,
 and about as much as the others. A language with a much smaller sample loses text to its relatives.
 Take out any quotation in another alphabet, since a few words of it can claim that whole alphabet

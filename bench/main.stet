@@ -39,6 +39,7 @@ fn main() {
     4096,
     true,
   )
+  time("every word in curly quotes", model, text.replace(" ", "” “"), 4096, true)
   time("messages of 160 bytes", model, text, 160, false)
   time("one byte at a time", model, text, 1, true)
 }

@@ -75,11 +75,24 @@ pub fn can_cut_between(before: Char, letter: Char) -> Bool {
   claim terminates
 
   // Whether a mark joins two letters depends on more than this pair, so assume that it does.
-  if kind(before) is :mark { return false }
+  kind(before) is not :mark and are_apart(before, letter)
+}
+
+// Whether a reader sees `c` as part of the whitespace just before it, as an accent on a space is.
+pub inline fn joins_space(space: Char, c: Char) -> Bool {
+  // ASCII, quotes and emoji often come here and never join, so they're spared the slower test.
+  c > '\u{7f}'
+    and unicode.category(c) is not :initial_punctuation | :final_punctuation | :other_symbol
+    and not are_apart(space, c)
+}
+
+fn are_apart(first: Char, second: Char) -> Bool {
+  claim never panics
+  claim terminates
 
   var pair = Utf8 { buffer: [0; 8], size: 0 }
-  pair.add(before)
-  pair.add(letter)
+  pair.add(first)
+  pair.add(second)
   unicode.grapheme_count(pair.bytes().utf8() else panic("two characters are valid UTF-8")) == 2
 }
 

@@ -47,6 +47,22 @@ test "no word can begin inside a character" {
   }
 }
 
+// A span begins after whatever joins the whitespace, so nothing that opens a word may join it.
+test "what joins a space is what a reader sees as part of it, and is no digit or punctuation" {
+  set_time_limit(120s)
+  plane = each(0..17)
+  for code in plane * 0x1_0000..(plane + 1) * 0x1_0000 {
+    c = Char.of(u32(code)) else continue
+    expect joins_space(' ', c) == (unicode.grapheme_count(" {c}") == 1)
+    if not joins_space(' ', c) {
+      expect unicode.grapheme_count(" \u{94d}\u{200d}{c}") == 2
+    } else {
+      expect kind(c) is :mark | :skipped and not unicode.category(c).label.starts_with("P")
+      expect not unicode.is_digit(c) and not joins_space('\n', c)
+    }
+  }
+}
+
 test "digits and punctuation are skipped, spaces are spaces, and letters count" {
   set_time_limit(120s)
   var uncounted = List<Char>(), signs = 0

@@ -51,17 +51,13 @@ pub inline fn Decoder.read(edit self, byte: u8) -> Character? {
   c
 }
 
-// Takes a run of ASCII, and returns where its first character begins.
-pub inline fn Decoder.read_ascii(edit self, run: [u8]) -> Int {
+pub inline fn Decoder.read_ascii(edit self, run: [u8]) {
   proved require every byte in run { byte < 0x80 }
   proved require @size + run.size <= max_size
   claim @text == old @text + run
-  claim result == next_start(old @text)
 
-  start = @prefixes.move_back(@size)
   @size += run.size
   @text = proof_only(@text + run)
-  start
 }
 
 // If the text ends in the first bytes of a character, they're the ones that are kept.

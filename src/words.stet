@@ -26,13 +26,16 @@ pub spec fn are_word_costs(costs: Costs, languages: Int) -> Bool {
   }
 }
 
-// `start` is the offset of its first letter in the message.
+// `start` is where a span would begin at this word. That's just after the whitespace before it, or
+// at its first letter if it was cut from a longer word.
 pub data Word { start: Int, letters: Int, costs: Costs }
 
 pub type Reader {
   pub readonly decoder: Decoder = Decoder.new(),
+  // Between words, this already has the start of the next one.
   word: Word = Word { start: 0, letters: 0, costs: [0; lanes] },
-  scored: Int = 0,  // The bytes of `word` that have been scored. It's 0 between words.
+  space: Char = '\n',  // The last whitespace. A message begins as a line does.
+  scored: Int = 0,     // The bytes of `word` that have been scored. It's 0 between words.
   context: Context = word_start,
   last: Char = ' ',                                     // The last letter or mark of `word`.
   bytes: ProofOnly<List<u8>> = proof_only([' ', ' ']),  // Those of `word`, after two of context.
@@ -117,8 +120,8 @@ pub inline fn Reader.next(edit self, tables: Tables, chunk: [u8], edit at: Size)
       proof reading.one_more_byte(@text(), byte)
       proof spelling.one_more_byte(tables, @text(), byte)
       prove chunk[at - 1..at] == [byte]
-      _ = @decoder.read_ascii(chunk[at - 1..at])
-      if @scored > 0 { return @end_word(tables) }
+      @decoder.read_ascii(chunk[at - 1..at])
+      if @read_space(tables, ' ') is some(word) { return word }
     } else if @read_other(tables, byte) is some(word) {
       return word
     }
@@ -167,8 +170,7 @@ inline fn Reader.read_ascii_letters(edit self, tables: Tables, chunk: [u8], edit
   proof reading.more_ascii_letters(@text(), chunk[from..at])
   proof spelling.more_ascii_letters(tables, @text(), chunk[from..at])
   proof reading.more_bytes(@text(), chunk[from..at])
-  start = @decoder.read_ascii(chunk[from..at])
-  if @scored == 0 { @word.start = start }
+  @decoder.read_ascii(chunk[from..at])
   @word.costs = costs
   @word.letters += at - from
   @scored += at - from
@@ -189,21 +191,37 @@ inline fn Reader.read_other(edit self, tables: Tables, byte: u8) -> Word? {
   proof spelling.one_more_byte(tables, @text(), byte)
   c = try @decoder.read(byte)
   match c.kind {
-    :skipped | :prefix => none
-    :space => if @scored > 0 { @end_word(tables) } else { none }
-    :mark => {
-      if @scored > 0 { @add(tables, c.value) }
+    :prefix => none
+    :space => @read_space(tables, c.value)
+    :mark if @scored > 0 => {
+      @add(tables, c.value)
+      none
+    }
+    :mark | :skipped => {
+      // What joins the whitespace stays with it, so that no span begins inside a character.
+      is_first = @scored == 0 and @word.start == @decoder.size - c.value.utf8_size()
+      if is_first and characters.joins_space(@space, c.value) { @word.start = @decoder.size }
       none
     }
     :letter => {
       is_cut = @scored >= long_word and characters.can_cut_between(@last, c.value)
       piece: Word? = if is_cut { @take_word(tables) } else { none }
-      if @scored == 0 { @word.start = c.start }
+      if is_cut { @word.start = c.start }
       @word.letters += 1
       @add(tables, c.value)
       piece
     }
   }
+}
+
+// Ends any word at the whitespace that was just decoded, and starts the next one after it.
+inline fn Reader.read_space(edit self, tables: Tables, space: Char) -> Word? {
+  proved require @is_scored(tables)
+
+  word: Word? = if @scored > 0 { @end_word(tables) } else { none }
+  @word.start = @decoder.size
+  @space = space
+  word
 }
 
 inline fn Reader.add(edit self, tables: Tables, c: Char) {

@@ -22,17 +22,18 @@ fn outline(message: [u8]) -> List<(Int, Int)> {
   read_words(small_tables(), message, each(1, 2, 1000)).map(word => (word.start, word.letters))
 }
 
-test "a word runs from a letter to a space, and skips digits and punctuation" {
-  expect outline("(Ab) 12 ṱa-b4b\u{a0}\u{301}t\u{32d}a") == [(1, 2), (8, 4), (20, 2)]
+test "a word runs from one space to the next, and skips digits and punctuation" {
+  expect outline("(Ab) 12 ṱa-b4b\u{a0}\u{301}t\u{32d}a") == [(0, 2), (8, 4), (20, 2)]
 }
 
 test "bytes that aren't UTF-8 are skipped" {
   expect outline([0xa1, 0xc5, 'a', 0xa1, ' ', 0xe1, 0xc5, 0xa1, 0xa1, 0xa1, 0xa1, 0xc1, 0x81, 0xe1])
-    == [(2, 1), (6, 1)]
+    == [(0, 1), (5, 1)]
 }
 
 test "an Arabic number sign is no letter, but stays with a letter that follows it" {
   expect outline("\u{600}12 \u{600}\u{600}ab \u{600}ṱ") == [(5, 2), (12, 1)]
+  expect outline("a".repeat(32) + "(\u{600}\u{600}b") == [(0, 32), (33, 1)]
 }
 
 test "a long word is cut before a letter" {

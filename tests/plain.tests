@@ -35,6 +35,19 @@ fn start_of(message: [u8], letter_at: Int) -> Int {
   letter_at
 }
 
+// Where the text in front of a word begins: after the last whitespace, as a reader sees it.
+fn front_of(message: [u8], word_at: Int) -> Int {
+  for at in reverse 0..word_at {
+    (c, _) = message.decode_char(at) else continue
+    if not c.is_space() { continue }
+    var valid = ""
+    while message.decode_char(at + valid.size) is some((next, _)) { valid.push_char(next) }
+    return at + unicode.first_graphemes(valid, 1).size
+  }
+
+  0
+}
+
 // The runs of letters and accents between spaces, with the offset of each character.
 fn runs(message: [u8]) -> List<List<(Int, Char)>> {
   var found: List<List<(Int, Char)>> = [[]]
@@ -53,7 +66,8 @@ fn runs(message: [u8]) -> List<List<(Int, Char)>> {
 fn words(message: [u8]) -> List<Word> {
   var found = List<Word>()
   for run in runs(message) {
-    var word = Word { start: run[0].0, letters: 0, scored: copy "  ".bytes }, before = ' '
+    start = front_of(message, run[0].0)
+    var word = Word { start, letters: 0, scored: copy "  ".bytes }, before = ' '
     for (at, c) in run {
       if word.scored.size >= 2 + 32
           and is_letter(c)

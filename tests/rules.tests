@@ -53,6 +53,27 @@ test "digits and punctuation change no letter's label, wherever they're put" (se
   }
 }
 
+test "a quote, bracket or digit between a space and a word is in that word's span" (seed: u32) {
+  model = model_of(3)
+  spaces = [" ", "\n", "\u{a0}", " \u{301}", "\t\u{301}", " \u{200d}", ", - ", "( "]
+  openers = "\"'(«“[7٣".char_list()
+  var rng = random.new(seed), text = "", fronts = List<(Int, Int)>()
+  for i in 0..40 {
+    text.add(spaces[rng.below(spaces.size)])
+    front = text.size
+    for _ in 0..1 + rng.below(3) { text.push_char(openers[rng.below(openers.size)]) }
+    fronts.push((front, text.size))
+    text.add(languages[rng.below(4)].text(1 + rng.below(6), Int(seed) + i))
+  }
+
+  spans = model.label(text).spans
+  expect spans.size > 1
+    and spans.all(span => unicode.grapheme_start(text, span.start) == span.start)
+  for (front, letter) in fronts {
+    expect spans.any(span => span.start <= front and letter < span.end)
+  }
+}
+
 test "a blank or an apostrophe causes no switch, even one that Unicode calls a letter" {
   model = model_of(3)
   text = languages[0].text(8, 1)
