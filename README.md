@@ -119,9 +119,12 @@ smaller sets. With all eleven and a roster of 10,000, that takes under 15 ms.
 **Proved,** for any model and any bytes, however they're cut into chunks:
 - A message's spans cover it in order, with no gap or overlap, and none is empty. Neighbors have
   different labels, and each label is unknown or one of the model's languages.
-- No span splits a UTF-8 character. A switch only falls where a letter begins, or a sign that joins
-  one from the front, and has letters on both sides. So it's never at an accent, a digit or
-  punctuation.
+- No span splits a UTF-8 character, and a switch has letters on both sides. It falls just after the
+  last whitespace before the new span's first letter, and anything that joins that whitespace. If
+  there's no whitespace since the letter before, it falls where the new letter begins, or a sign
+  that joins it from the front.
+- ASCII quotes, brackets and digits that are typed between whitespace and a word are in that word's
+  span.
 - For a given model and penalty, the labels depend only on the message's letters, accents and
   spaces. Adding or removing a digit or a punctuation mark between any two characters changes no
   letter's label.
@@ -154,12 +157,14 @@ proves some of them again, which adds a minute or two to its first `stet prove`.
 **Where the proofs stop.** They don't say that a label is the right one: a search that called
 everything unknown, ignored the penalty or swapped two languages would satisfy them. They also take
 from src/characters.stet which characters are letters, accents and spaces, which letter `ŉ` and its
-like stand for, and where a long word may be cut. That ASCII digits and punctuation are skipped is
-proved. For other scripts, tests try every character in Unicode.
+like stand for, what joins a space, and where a long word may be cut. That ASCII digits and
+punctuation are skipped, and join no space, is proved. For other scripts, tests try every character
+in Unicode.
 
 **Only tested,** mostly on generated messages in made-up languages:
-- No span splits what a reader sees as one character, such as a joined emoji or a Korean syllable
-  typed in parts.
+- No span splits what a reader sees as one character, such as a joined emoji, a Korean syllable
+  typed in parts or a space with an accent on it.
+- Other quotes, brackets and digits, such as `“` and `«`, go with the word that they open.
 - Text that's too short, foreign, or a tie between languages is unknown, and other text nearly
   always gets its own language.
 - A language is only left when another label beats it by the penalty, less the 2 bits of a tie.

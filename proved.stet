@@ -2,7 +2,7 @@
 // here for its proofs, and users can't import it.
 import ./spotter { Conversation, Model, Report, Span, SwitchPenalty, are_spans_of }
 import ./src/characters { kind }
-import ./src/reading { letter_starts }
+import ./src/reading { are_openers, can_begin, letter_starts, span_starts }
 import ./src/shares { are_shares_of }
 import ./src/spans { runs_of }
 
@@ -14,10 +14,13 @@ pub fn send(edit conversation: Conversation, text: [u8], cuts: [Size]) -> Report
   claim are_spans_of(found, text, (old conversation).made_with())
   claim are_shares_of(result.shares, found)
 
-  // Whatever the bytes, a switch falls at the first byte of a whole letter, or of a sign that joins
-  // one. So it's never at an accent, a digit, punctuation or a space.
+  // Whatever the bytes, a switch falls just after whitespace and whatever joins it, or else at a
+  // whole letter in the middle of a run.
+  claim every i in 1..found.size { can_begin(text, found[i].start) }
+
+  // No switch leaves behind an ASCII quote, bracket or digit that I typed after a space.
   claim every i in 1..found.size {
-    text.decode_char(found[i].start) is some((c, _)) and kind(c) is :letter | :prefix
+    every from in 0..found[i].start { not are_openers(text, from, found[i].start) }
   }
 
   // If the message is text, a caller can cut it at any span.
@@ -45,7 +48,8 @@ pub fn send(edit conversation: Conversation, text: [u8], cuts: [Size]) -> Report
   prove conversation.text() == text
   report = conversation.finish()
   all = ended + report.spans
-  proof spans.switches_fall_at_letters(all, text)
+  proof spans.switches_can_begin(all, text)
+  proof spans.openers_stay_with_their_word(all, text)
   proof spans.letters_are_counted(all, text)
   proof if is_utf8(text) { spans.pieces_are_text(all, text) }
   Report { spans: all, shares: report.shares }
@@ -64,7 +68,7 @@ pub fn chunks_change_nothing(
 
   whole = send(edit a, text, []).spans
   in_chunks = send(edit b, text, cuts).spans
-  proof spans.runs_decide_spans(whole, in_chunks, letter_starts(text), text.size)
+  proof spans.runs_decide_spans(whole, in_chunks, span_starts(text), text.size)
   whole == in_chunks
 }
 

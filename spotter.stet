@@ -8,7 +8,7 @@ pub module
 import ./src/decoder { max_size }
 import ./src/message { Message }
 import ./src/outline { Settings }
-import ./src/reading { letter_starts, significant }
+import ./src/reading { significant, span_starts }
 import ./src/routing { Counted, is_answer, is_valid }
 import ./src/search
 import ./src/shares { Tally, adds_up, are_fair, are_shares_of }
@@ -120,13 +120,14 @@ pub spec fn Conversation.history(self) -> [Span] { @finished.counted }
 // What a conversation was made with, which never changes.
 pub spec fn Conversation.made_with(self) -> (Model, SwitchPenalty) { (@model, @switch_penalty) }
 
-// What's proved of all the spans of a message. They cover it, and only meet where a letter begins.
-// Their labels and counts of letters are decided by its letters, accents and spaces alone.
+// What's proved of all the spans of a message. They cover it, and only meet after the whitespace
+// before a word, or at a letter inside one. Their labels and counts of letters are decided by its
+// letters, accents and spaces alone.
 pub spec fn are_spans_of(all: [Span], text: [u8], made_with: (Model, SwitchPenalty)) -> Bool {
   (model, penalty) = made_with
   settings = Settings { tables: model.tables.value, penalty }
   covers(all, 0, text.size)
-    and divide_letters(all, letter_starts(text))
+    and divide_letters(all, span_starts(text))
     and are_labeled(all, model.languages.size)
     and (text == [] or runs_of(all) == settings.outline(significant(text)))
 }

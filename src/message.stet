@@ -3,7 +3,7 @@ part proofs/message
 
 import ./decoder { max_size }
 import ./outline { Settings }
-import ./reading { letter_starts, significant }
+import ./reading { significant, span_starts }
 import ./search { Age, Search, SwitchPenalty, delay }
 import ./shares { Tally }
 import ./spans { Label, OpenSpan, Span, are_labeled, covers, divide_letters, runs_of }
@@ -91,7 +91,7 @@ pub simd fn Message.finish(edit self, tables: Tables) -> List<Span> {
   proved require @is_sound(tables) and @text().size <= max_size
   claim covers(result, (old self).covered(), (old self).text().size)
   claim covers((old self).ended() + result, 0, (old self).text().size)
-  claim divide_letters((old self).ended() + result, letter_starts((old self).text()))
+  claim divide_letters((old self).ended() + result, span_starts((old self).text()))
   claim are_labeled((old self).ended() + result, tables.languages)
   claim (old self).text() == []
     or runs_of((old self).ended() + result) == @settings.outline(significant((old self).text()))
@@ -132,7 +132,7 @@ inline fn Message.end_last_span(
   claim @labels().is_prefix_of(@tally.counted.map(span => span.label))
   claim never panics
 
-  proof reading.letters_rise(@text())
+  proof reading.starts_rise(@text())
   if @reader.decoder.size == @open.start { return }
   last = @open.up_to(@reader.decoder.size)
   proof spans.last_span_completes(@open, last, @starts(), @search.languages)
@@ -159,7 +159,7 @@ pub fn Message.decided(self) -> Tally {
   claim every span in result.counted { spans.is_label(span.label, @settings.tables.languages) }
   claim never panics
 
-  proof reading.letters_rise(@text())
+  proof reading.starts_rise(@text())
   proof spans.starts_before_the_next_letter(@open, @starts(), @text().size)
   var tally = @tally
   if @current_label() is not none { tally.add(@open.up_to(@reader.decoder.size)) }
@@ -199,7 +199,7 @@ inline fn Message.decide(edit self, age: Age, edit ended: List<Span>) {
   claim never panics
   claim terminates
 
-  proof reading.letters_rise(@text())
+  proof reading.starts_rise(@text())
   proof spans.starts_before_the_next_letter(@open, @starts(), @text().size)
   proof unfold @settings.runs(@scored(), @words - age)
   prove @scored()[..@words] == @scored()

@@ -2,7 +2,7 @@
 // nothing of chunks.
 part proofs/reading
 
-import ./characters { kind }
+import ./characters { joins_space, kind }
 
 // The character that the last byte completes. Bytes that aren't valid UTF-8 complete none.
 pub spec fn last_character(text: [u8]) -> Char? {
@@ -49,6 +49,70 @@ pub spec fn letter_starts(text: [u8]) -> List<Int> {
   } else {
     before
   }
+}
+
+// The last whitespace, and where it ends, along with anything that a reader sees as part of it.
+pub spec data Gap { space: Char, end: Int }
+
+// The gap that the next letter would follow, unless a letter has followed it already.
+pub spec fn open_gap(text: [u8]) -> Gap? {
+  opaque
+
+  decreases text.size
+  claim if result is some(gap) { 0 <= gap.end <= text.size }
+
+  if text.size == 0 { return Gap { space: '\n', end: 0 } }
+  gap_after(open_gap(text[..text.size - 1]), last_character(text), text.size)
+}
+
+// What becomes of a gap at a byte that ends at `end`, and may complete a character.
+pub spec fn gap_after(before: Gap?, completed: Char?, end: Int) -> Gap? {
+  c = completed else return before
+  match kind(c) {
+    :space => Gap { space: c, end }
+    :letter => none
+    :prefix => before
+    :mark | :skipped => {
+      gap = try before
+      if gap.end == end - c.utf8_size() and joins_space(gap.space, c) {
+        Gap { ..gap, end }
+      } else {
+        gap
+      }
+    }
+  }
+}
+
+// For each letter, where a span would begin if that were its first. That's the end of the gap
+// before it, or the letter itself if another has come since the gap.
+pub spec fn span_starts(text: [u8]) -> List<Int> {
+  opaque
+
+  decreases text.size
+  claim result.size <= text.size
+
+  if text.size == 0 { return [] }
+  front = text[..text.size - 1]
+  if last_character(text) is some(c) and kind(c) is :letter {
+    span_starts(front) + [open_gap(front)?.end else next_start(text[..text.size - c.utf8_size()])]
+  } else {
+    span_starts(front)
+  }
+}
+
+// A gap ends here, after a whole character. Or else a letter has come since the last gap, and this
+// is the first byte of another whole letter, or of a sign that joins one.
+pub spec fn can_begin(text: [u8], at: Int) -> Bool {
+  if not (0 <= at <= text.size) { return false }
+  gap = open_gap(text[..at]) else return starts_whole(text, at)
+  gap.end == at and (at == 0 or last_character(text[..at]) is not none)
+}
+
+// These bytes follow whitespace, and are all ASCII digits or punctuation.
+pub spec fn are_openers(text: [u8], from: Int, to: Int) -> Bool {
+  0 <= from <= to <= text.size
+    and (last_character(text[..from]) is some(c) and kind(c) is :space)
+    and every at in from..to { text[at] is '!'..='~' and not text[at].is_letter() }
 }
 
 // The letters, accents and spaces, with everything else left out.

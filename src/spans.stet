@@ -1,7 +1,7 @@
 // Joins labeled words into spans.
 part proofs/spans
 
-import ./reading { is_rising, letter_starts, starts_whole }
+import ./reading { are_openers, can_begin, interleave, is_rising, letter_starts, span_starts }
 
 pub type Label =
   | unknown
@@ -31,16 +31,16 @@ pub spec fn is_label(label: Label, languages: Int) -> Bool {
 
 pub spec fn letters_in(spans: [Span]) -> Int { spans.sum(span => span.letters) }
 
-// Each span has a letter, and ends just where the letter after its last one begins. `starts` has
-// the offset of each of the message's letters.
+// Each span has a letter, and ends at the start that goes with the letter after its last one.
+// `starts` has, for each of the message's letters, where a span would begin if that were its first.
 pub spec fn end_at_letters(spans: [Span], starts: [Int]) -> Bool {
   every i in 0..spans.size {
     spans[i].letters > 0 and starts.get(letters_in(spans[..i + 1])) == spans[i].end
   }
 }
 
-// These spans are a whole message's. They have each letter once, and a switch only falls where a
-// letter begins, between spans that both have one.
+// These spans are a whole message's. They have each letter once, and a switch only falls at one of
+// `starts`, between spans that both have one.
 pub spec fn divide_letters(spans: [Span], starts: [Int]) -> Bool {
   if spans.size == 0 { return starts.size == 0 }
   letters_in(spans) == starts.size and end_at_letters(spans[..spans.size - 1], starts)

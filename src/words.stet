@@ -2,7 +2,7 @@
 import unicode
 import ./characters
 import ./decoder { Decoder, max_size }
-import ./reading { letter_starts, significant }
+import ./reading { open_gap, significant, span_starts }
 import ./spelling { Scored, Spelling, context_after, cost, costs_of, spelled, words_of }
 import ./tables { Context, Row, Tables, advance, lanes, word_start }
 
@@ -48,16 +48,20 @@ pub spec fn Reader.spelling(self, tables: Tables) -> Spelling {
 }
 
 // How many of the text's letters are in words that have been returned.
-pub spec fn Reader.letters_given(self) -> Int { letter_starts(@text()).size - @word.letters }
+pub spec fn Reader.letters_given(self) -> Int { span_starts(@text()).size - @word.letters }
 
 // Holds between calls, if the reader is always given the same tables.
 pub spec fn Reader.is_sound(self, tables: Tables) -> Bool {
   expected = @spelling(tables)
   @is_scored(tables)
     and (@bytes, @word.letters, @last) == (expected.bytes, expected.letters, expected.last)
-    and 0 <= @word.letters <= letter_starts(@text()).size
+    and 0 <= @word.letters <= span_starts(@text()).size
     and (@scored > 0) == (@word.letters > 0)
-    and (@scored == 0 or @word.start == letter_starts(@text())[@letters_given()])
+    and if @scored == 0 {
+      open_gap(@text()) is some(gap) and gap.space == @space and gap.end == @word.start
+    } else {
+      open_gap(@text()) is none and @word.start == span_starts(@text())[@letters_given()]
+    }
 }
 
 spec fn Reader.is_scored(self, tables: Tables) -> Bool {
@@ -74,17 +78,17 @@ spec fn are_scores_of(costs: Costs, context: Context, tables: Tables, bytes: [u8
 // This state comes after `before`, and `word` is what was returned on the way.
 pub spec fn Reader.follows(self, before: Reader, word: Word?, tables: Tables) -> Bool {
   @is_sound(tables)
-    and letter_starts(before.text()).is_prefix_of(letter_starts(@text()))
+    and span_starts(before.text()).is_prefix_of(span_starts(@text()))
     and @has_placed(before, word)
     and @spelling(tables).words == before.spelling(tables).words + unplaced(word)
 }
 
-// The word has the letters that come next, and begins at the first of them.
+// The word has the letters that come next, and begins where a span would at the first of them.
 pub spec fn Reader.has_placed(self, before: Reader, word: Word?) -> Bool {
   given = word else return @letters_given() == before.letters_given()
   given.letters > 0
     and @letters_given() == before.letters_given() + given.letters
-    and letter_starts(@text()).get(before.letters_given()) == given.start
+    and span_starts(@text()).get(before.letters_given()) == given.start
 }
 
 pub spec fn unplaced(word: Word?) -> List<Scored> {
@@ -135,7 +139,7 @@ pub fn Reader.finish(edit self, tables: Tables) -> Word? {
   proved require @is_sound(tables)
   claim @has_placed(old self, result) and @text() == (old self).text()
   claim words_of(tables, significant(@text())) == @spelling(tables).words + unplaced(result)
-  claim @letters_given() == letter_starts(@text()).size
+  claim @letters_given() == span_starts(@text()).size
 
   if @scored > 0 { @end_word(tables) } else { none }
 }

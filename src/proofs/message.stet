@@ -1,7 +1,7 @@
 // How a message's words, its search and its spans keep in step.
 part of message
 
-spec fn Message.starts(self) -> [Int] { letter_starts(@text()) }
+spec fn Message.starts(self) -> [Int] { span_starts(@text()) }
 
 spec fn Message.scored(self) -> [Scored] {
   @given.map(word => Scored { letters: word.letters, costs: word.costs })

@@ -9,38 +9,50 @@ pub proof fn starts_before_the_next_letter(open: OpenSpan, starts: [Int], end: I
   }
 }
 
-pub proof fn switches_fall_at_letters(found: [Span], text: [u8]) {
-  require covers(found, 0, text.size), divide_letters(found, letter_starts(text))
-  claim every i in 1..found.size { starts_whole(text, found[i].start) }
+pub proof fn switches_can_begin(found: [Span], text: [u8]) {
+  require covers(found, 0, text.size), divide_letters(found, span_starts(text))
+  claim every i in 1..found.size { can_begin(text, found[i].start) }
 
-  reading.letters_start_whole(text)
-  prove every i in 1..found.size { letter_starts(text).has(found[i].start) }
+  reading.starts_can_begin(text)
+  prove every i in 1..found.size { span_starts(text).has(found[i].start) }
 }
 
-pub proof fn letters_are_counted(found: [Span], text: [u8]) {
-  spec starts = letter_starts(text)
-
-  require covers(found, 0, text.size), divide_letters(found, starts)
-
-  claim every i in 0..found.size {
-    found[i].letters == starts.count(at => found[i].start <= at < found[i].end)
-      and (found.size == 1 or found[i].letters > 0)
+pub proof fn openers_stay_with_their_word(found: [Span], text: [u8]) {
+  require every i in 1..found.size { can_begin(text, found[i].start) }
+  claim every i in 1..found.size {
+    every from in 0..found[i].start { not are_openers(text, from, found[i].start) }
   } by {
-    reading.letters_rise(text)
-    span_has_its_letters(found, starts, text.size, i)
+    if are_openers(text, from, found[i].start) {
+      reading.openers_keep_gap(text, from, found[i].start)
+    }
   }
 }
 
-proof fn span_has_its_letters(found: [Span], starts: [Int], size: Int, i: Int) {
-  require covers(found, 0, size), divide_letters(found, starts), is_rising(starts, size)
-  require 0 <= i < found.size
-  claim found[i].letters == starts.count(at => found[i].start <= at < found[i].end)
+pub proof fn letters_are_counted(found: [Span], text: [u8]) {
+  spec letters = letter_starts(text)
+
+  require covers(found, 0, text.size), divide_letters(found, span_starts(text))
+
+  claim every i in 0..found.size {
+    found[i].letters == letters.count(at => found[i].start <= at < found[i].end)
+      and (found.size == 1 or found[i].letters > 0)
+  } by {
+    reading.letters_rise(text)
+    reading.starts_interleave(text)
+    span_has_its_letters(found, span_starts(text), letters, text.size, i)
+  }
+}
+
+proof fn span_has_its_letters(found: [Span], starts: [Int], letters: [Int], size: Int, i: Int) {
+  require covers(found, 0, size), divide_letters(found, starts)
+  require interleave(starts, letters), is_rising(letters, size), 0 <= i < found.size
+  claim found[i].letters == letters.count(at => found[i].start <= at < found[i].end)
   claim found.size == 1 or found[i].letters > 0
 
   from = letters_in(found[..i])
   to = from + found[i].letters
 
-  count_of_range(starts, found[i].start, found[i].end, from, to)
+  count_of_range(letters, found[i].start, found[i].end, from, to)
 }
 
 proof fn count_of_range(starts: [Int], low: Int, high: Int, from: Int, to: Int) {
@@ -62,11 +74,13 @@ proof fn count_of_range(starts: [Int], low: Int, high: Int, from: Int, to: Int) 
 
 pub proof fn pieces_are_text(found: [Span], text: [u8]) {
   require is_utf8(text), covers(found, 0, text.size)
-  require every i in 1..found.size { starts_whole(text, found[i].start) }
+  require every i in 1..found.size { can_begin(text, found[i].start) }
   claim every i in 0..found.size {
     0 <= found[i].start <= found[i].end <= text.size and is_utf8(text[found[i].start..found[i].end])
   } by {
     prove i == found.size - 1 or found[i].end == found[i + 1].start
+    if i > 0 { reading.begins_at_boundary(text, found[i].start) }
+    if i < found.size - 1 { reading.begins_at_boundary(text, found[i + 1].start) }
   }
 }
 
