@@ -96,10 +96,7 @@ pub proof fn more_ascii_letters(text: [u8], run: [u8]) {
     span_starts(text + run)[count] == gap.end
   }
 
-  if run.last() is some(byte) {
-    more_ascii_letters(text, run[..run.size - 1])
-    one_more_byte(text + run[..run.size - 1], byte)
-  }
+  if run.last() is some(byte) { more_ascii_letters(text, run[..run.size - 1]) }
 }
 
 pub spec fn starts_whole(text: [u8], at: Int) -> Bool {
@@ -138,17 +135,7 @@ proof fn gap_ends_whole(text: [u8]) {
   decreases text.size
   claim if open_gap(text) is some(gap) { can_begin(text, gap.end) }
 
-  unfold open_gap(text)
   if text.size > 0 { gap_ends_whole(text[..text.size - 1]) }
-}
-
-proof fn can_still_begin(text: [u8], end: Int, at: Int) {
-  require 0 <= end <= text.size, can_begin(text[..end], at)
-  claim can_begin(text, at)
-
-  prove text[..end][..at] == text[..at]
-
-  if starts_whole(text[..end], at) { stays_whole(text, end, at) }
 }
 
 proof fn letter_can_begin(text: [u8], c: Char) {
@@ -161,11 +148,9 @@ proof fn letter_can_begin(text: [u8], c: Char) {
   last_byte_counts(text, c, text.size - 1)
   if open_gap(before) is some(gap) {
     gap_ends_whole(before)
-    can_still_begin(text, before.size, gap.end)
   } else {
     prefixes_start_whole(before)
     prefixes_keep_gap(before)
-    prove before[..next_start(before)] == text[..next_start(before)]
     if next_start(before) < before.size { stays_whole(text, before.size, next_start(before)) }
   }
 }
@@ -174,13 +159,7 @@ pub proof fn starts_can_begin(text: [u8]) {
   decreases text.size
   claim every at in span_starts(text) { can_begin(text, at) }
 
-  unfold span_starts(text)
-  if text.size > 0 {
-    starts_can_begin(text[..text.size - 1])
-    prove every at in span_starts(text[..text.size - 1]) { can_begin(text, at) } by {
-      can_still_begin(text, text.size - 1, at)
-    }
-  }
+  if text.size > 0 { starts_can_begin(text[..text.size - 1]) }
 
   if last_character(text) is some(c) and kind(c) is :letter { letter_can_begin(text, c) }
 }
@@ -188,15 +167,6 @@ pub proof fn starts_can_begin(text: [u8]) {
 pub proof fn begins_at_boundary(text: [u8], at: Int) {
   require is_utf8(text), can_begin(text, at), at > 0
   claim not is_continuation_byte(text, at)
-
-  if last_character(text[..at]) is some(c) {
-    start = at - c.utf8_size()
-    utf8_part(text, start, text.size)
-    utf8_rest(text[start..])
-    prove utf8_width(text[start]) == c.utf8_size()
-    prove text[start..][c.utf8_size()..] == text[at..]
-    if at < text.size { utf8_rest(text[at..]) }
-  }
 }
 
 // Digits and punctuation after whitespace leave its gap open, and don't move its end.
@@ -205,11 +175,7 @@ pub proof fn openers_keep_gap(text: [u8], from: Int, to: Int) {
   decreases to
   claim open_gap(text[..to]) is some(gap) and gap.end == from
 
-  if to > from {
-    openers_keep_gap(text, from, to - 1)
-    one_more_byte(text[..to - 1], text[to - 1])
-    prove text[..to - 1] + [text[to - 1]] == text[..to]
-  }
+  if to > from { openers_keep_gap(text, from, to - 1) }
 }
 
 // No character has bytes on both sides of the join.

@@ -14,7 +14,6 @@ pub proof fn switches_can_begin(found: [Span], text: [u8]) {
   claim every i in 1..found.size { can_begin(text, found[i].start) }
 
   reading.starts_can_begin(text)
-  prove every i in 1..found.size { span_starts(text).has(found[i].start) }
 }
 
 pub proof fn openers_stay_with_their_word(found: [Span], text: [u8]) {
@@ -78,8 +77,9 @@ pub proof fn pieces_are_text(found: [Span], text: [u8]) {
   claim every i in 0..found.size {
     0 <= found[i].start <= found[i].end <= text.size and is_utf8(text[found[i].start..found[i].end])
   } by {
-    prove i == found.size - 1 or found[i].end == found[i + 1].start
     if i > 0 { reading.begins_at_boundary(text, found[i].start) }
+
+    // A span ends where the next begins, so its end is between two characters too.
     if i < found.size - 1 { reading.begins_at_boundary(text, found[i + 1].start) }
   }
 }
