@@ -119,31 +119,31 @@ smaller sets. With all eleven and a roster of 10,000, that takes under 15 ms.
 **Proved,** for any model and any bytes, however they're cut into chunks:
 - A message's spans cover it in order, with no gap or overlap, and none is empty. Neighbors have
   different labels, and each label is unknown or one of the model's languages.
-- No span splits a UTF-8 character, and a switch has letters on both sides. It falls just after the
-  last whitespace before the new span's first letter, and anything that joins that whitespace. If
-  there's no whitespace since the letter before, it falls where the new letter begins, or a sign
-  that joins it from the front.
+- No span splits a UTF-8 character, and a switch has letters on both sides.
+- Each span after the first begins just after the last whitespace before its first word, with the
+  two exceptions under "Where a span begins", above.
 - ASCII quotes, brackets and digits that are typed between whitespace and a word are in that word's
   span.
 - For a given model and penalty, the labels depend only on the message's letters, accents and
-  spaces. Adding or removing a digit or a punctuation mark between any two characters changes no
+  spaces. Adding or removing an ASCII digit or punctuation mark between two characters changes no
   letter's label.
 - The spans don't depend on the chunks, or on earlier messages.
-- Each span's `letters` is the number of letters in it. The shares, of a message or a conversation,
-  list every label that has a letter, once, with exactly its letters, and list no other. The largest
-  is first, and the percentages add up to 100 and are each less than a point from exact.
-- Once `current_label` gives a label, it keeps it until the next span is returned, and that span has
-  it.
-- A word's costs are the exact sums of its rows in the tables, for its first 128 bytes, and no sum
-  in the search wraps.
+- Each span's `letters` is the number of letters in it.
+- The shares, of a message or a conversation, give the exact number of letters under each label that
+  has any, largest first. The percentages add up to 100, and each is less than a point from exact.
+- Once `current_label` gives a label, that stays until the next span is returned, which has it.
+- Scores are added up exactly, and never overflow. Only a word's first 128 bytes are scored.
 - `push`, `finish`, `shares`, `route` and `label` always return. The one exception is checked on
   each call: a conversation panics if it's given more than 2^56 bytes in all.
 
 **Proved of routing,** for any conversation and any roster:
-- The counted letters are those of the spans so far, including the open one. Each is read by a
-  member of the team, reported as missed, or reported as unknown, and only one of these.
-- The needed languages are a largest one and those with more letters than are overlooked. They and
-  the missed ones come largest first. An answer is doubtful just when at least half is unknown.
+- The letters that count are those of the finished messages, and those of the open message that
+  already have their label. Words that are still waiting for one don't count.
+- Each counted letter is read by a member of the team, reported as missed, or reported as unknown,
+  and only one of these.
+- A language is needed if it's the largest, or has more letters than `overlook`. The needed and the
+  missed languages come largest first.
+- An answer is doubtful just when at least half of the counted letters are unknown, or none count.
 - The team is from the roster, and reads every needed language that anybody on it reads. A present
   counselor is its first member. No smaller team would do all that, and no such team of its size
   misses fewer letters.
@@ -155,16 +155,18 @@ about whole messages from them. They trust Stet's own libraries. A program that 
 proves some of them again, which adds a minute or two to its first `stet prove`.
 
 **Where the proofs stop.** They don't say that a label is the right one: a search that called
-everything unknown, ignored the penalty or swapped two languages would satisfy them. They also take
-from src/characters.stet which characters are letters, accents and spaces, which letter `ŉ` and its
-like stand for, what joins a space, and where a long word may be cut. That ASCII digits and
-punctuation are skipped, and join no space, is proved. For other scripts, tests try every character
-in Unicode.
+everything unknown, ignored the penalty or swapped two languages would satisfy them. Routing goes by
+the labels, so it isn't proved that the team can read what the person really wrote.
+
+The proofs also trust src/characters.stet to say which characters are letters, accents and spaces,
+which letter `ŉ` and its like stand for, what joins a space, and where a long word may be cut. Tests
+check how it sorts every character in Unicode.
 
 **Only tested,** mostly on generated messages in made-up languages:
 - No span splits what a reader sees as one character, such as a joined emoji, a Korean syllable
   typed in parts or a space with an accent on it.
-- Other quotes, brackets and digits, such as `“` and `«`, go with the word that they open.
+- Digits and punctuation beyond ASCII, such as `“` and `«`, change no label, and go with the word
+  that they open.
 - Text that's too short, foreign, or a tie between languages is unknown, and other text nearly
   always gets its own language.
 - A language is only left when another label beats it by the penalty, less the 2 bits of a tie.
