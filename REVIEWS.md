@@ -64,3 +64,53 @@ isiXhosa and Sepedi.
   were routed just as by a separate router that tries every group. Each kind of refusal was right.
 - A roster of 10,000 took under 0.1 s, and one of 200,000 under 1 s. Training took 4 s on eleven
   samples of 200,000 random characters, and under 1 s on a letter with 600,000 accents.
+
+## 2027-01-07, a second review, of 3f26c4f
+One small bug was found. The bug above is still open, and is the worse of the two. Real text is from
+Debian's translations again, with 15 KB samples of English, Afrikaans, isiXhosa and Sepedi unless it
+says otherwise.
+
+### Bug: circled and squared letters take the label before them, and aren't unknown
+**Input.** Train on README.md's two samples. Send `please help me ⓝⓖⓘⓒⓔⓛⓐ ⓤⓝⓖⓘⓢⓘⓩⓔ`, finish it, and
+route with a roster of Anna, who reads English. `please help me 🅽🅶🅸🅲🅴🅻🅰 🆄🅽🅶🅸🆂🅸🆉🅴` does the same.
+
+**The right answer** is English 0..15 and then an unknown span, with 15 unknown letters and a
+doubtful routing. README.md says that styled letters are unknown, as the owner settled. The program
+gives that answer for the same words in `𝐛𝐨𝐥𝐝` or `ｗｉｄｅ` letters.
+
+**What it did.** It gave English 0..61, at 100%. The team is Anna, nothing is missed or unknown, and
+`is_doubtful` is false. So the isiZulu half goes to her with no warning. Of 200 isiXhosa sentences
+after an English one, all made an unknown span in bold letters, and none in `ⓐ`, `🄰` or `🅰`.
+
+Unicode files these as symbols, which NOTES.md says are skipped, but a reader sees letters. A
+message that has nothing else is unknown and doubtful, so only a mixed one is hurt.
+
+### For the owner to decide
+- **Should a repeated word count as new evidence each time?** It does, so
+  `I'm scared and I don't know what to do, I want to die die` ends in an Afrikaans span, and a
+  counselor who's handed the English spans doesn't get those words. One `die` stays English.
+  Signing off with `x x x x x x x` made a Sepedi span.
+- **Is the default penalty low enough for a short plea?** `ndicela uncedo` alone is isiXhosa, but
+  after `I'm scared and I don't know what to do` the whole message is English. That's rare: two
+  isiXhosa words after an English sentence were lost once in 216 tries, and three never.
+- **Should README.md warn of Spanish and Portuguese too?** It names French and Italian. 30% of
+  Spanish was called English, and 15% of Portuguese. With nine samples of Bantu languages beside
+  English and Afrikaans, it was 44% and 24%. Those nine overlapped, being drawn from three languages.
+
+### What was tried, and found right
+- The last ticket's promises, against the package as it was before it. 20,000 messages with invalid
+  bytes and odd whitespace, some cut short, were sent a byte at a time. Labels, letters and the byte
+  at which each span was returned were the same, and all 23,627 switches began where the ticket
+  says. The benchmark is as fast.
+- 20,000 messages built from a known answer, with words that two languages share and runs of 3 to 40
+  words around the delay. At penalties of 10 and 14, every word got a label that the rules allow.
+- Nine penalties on 4,000 mixed messages. Up to 50, raising it never added a span. From 100 to 500
+  it added one to at most 11 messages, though the total fell at each step.
+- Upper case in six languages, and separate or half-composed accents. At most 4 messages in 300
+  changed, which was in Turkish, with its `İ` and `ı`.
+- Unsampled alphabets against a model with Hindi, Tamil, Thai, Chinese, Korean, Arabic or Russian.
+  They were unknown, except that some Japanese was called Chinese.
+- Samples of very unequal sizes, and samples repeated 20 times. Training took 9 s on eleven samples
+  of a million words, 1.5 s on 500,000 tiny ones, and 0.2 s on a pile of 600,000 mixed accents.
+- From an importing project, made_up.stet, and 128,000 conversations that share one model across
+  cores. The demo runs, and the 93 tests also pass as JavaScript and as Wasm.
