@@ -1,7 +1,7 @@
 // Models and messages for the tests of the whole package.
 import random
 import ../made_up
-import ../spotter { Conversation, Counselor, Model, Report, Sample, Span }
+import ../spotter { Conversation, Counselor, Model, Report, Routing, Sample, Span }
 
 pub const languages: List<made_up.Language> = made_up.languages()
 
@@ -11,6 +11,31 @@ pub fn samples(count: Size) -> List<Sample> {
 
 pub fn model_of(count: Size) -> Model {
   Model.train(samples(count)) catch e { panic("{e}") }
+}
+
+pub const english = Sample {
+  language: "English",
+  text: "please help me, I need to talk to someone. Thank you",
+}
+
+pub const zulu = Sample {
+  language: "isiZulu",
+  text: "ngicela ungisize, ngidinga ukukhuluma nomuntu. Ngiyabonga",
+}
+
+// A message's spans on one line, each with its number of letters.
+pub fn described(model: Model, message: Str) -> Text {
+  model.label(message).spans
+    .map(span => "{model.name(span.label)} {span.start}..{span.end} ({span.letters})")
+    .join(", ")
+}
+
+// Who would take a message, if the only counselor is P, who reads English.
+pub fn routed(model: Model, message: Str) -> Routing {
+  var conversation = Conversation.new(model)
+  _ = conversation.push(message)
+  _ = conversation.finish()
+  conversation.route([Counselor { name: "P", languages: ["English"] }]) catch e { panic("{e}") }
 }
 
 // Characters of every kind and size, and sequences that a reader sees as one character.
