@@ -1,6 +1,8 @@
 // Models whose samples are in more than one alphabet.
+import random
+import ../made_up
 import ../spotter { Model, Sample }
-import ./helpers { described, english, routed, zulu }
+import ./helpers { described, english, languages, routed, zulu }
 
 const russian = Sample { language: "Russian", text: "мне нужна помощь" }
 const greek = Sample { language: "Greek", text: "χρειάζομαι βοήθεια" }
@@ -26,5 +28,65 @@ test "Latin and Greek samples don't make Mongolian count as Russian" {
   for model in [Model.train([longer]), Model.train([english, zulu, greek, longer])] {
     expect described(model, "надад тусламж хэрэгтэй байна, надтай ярилцаач") == "unknown 0..84 (39)"
     expect described(model, "помогите мне") == "Russian 0..23 (11)"
+  }
+}
+
+// These have letters of one to three bytes. Some share their first byte, and most share their last.
+const alphabets: List<Text> = [
+  "abcdefghijklmnopqrstuvwxyzšṱê",
+  "абвгдежзиклмнопрстуфхцчшщыэюя",
+  "αβγδεζηθικλμνξοπρστυφχψωάέήίό",
+  "ابتثجحخدذرزسشصضطظعغفقكلمنهوية",
+  "अकखगघचछजझटठडढणतथदधनपफबभमयरलवस",
+  "அஆஇஈஉஊஎஏஐஒஓகஙசஞடணதநனபமயரறலளழவ",
+  "กขคงจฉชซญดตถทธนบปผพฟมยรลวศสหอ",
+  "的一是不了人我在有他这中大来上国个到说们为子和你地出道也时",
+]
+
+fn written_in(alphabet: Str, text: Str) -> Text {
+  (latin, letters) = (alphabets[0].char_list(), alphabet.char_list())
+  var written = ""
+  for c in text.chars {
+    written.push_char(if latin.find(c) is some(i) { letters[i] } else { c })
+  }
+
+  written
+}
+
+fn sample_in(alphabet: Str, language: made_up.Language, words: Size) -> Sample {
+  Sample { language: language.name, text: written_in(alphabet, language.text(words, 0)) }
+}
+
+// The percentage of the messages' letters that have this label.
+fn percent_called(name: Str, model: Model, messages: [Text]) -> Int {
+  shares = messages.flat_map(message => model.label(message).shares)
+  100 * shares.sum(share => if model.name(share.label) == name { share.letters } else { 0 })
+    / shares.sum(share => share.letters)
+}
+
+// A language may be drawn twice, and then has samples in two alphabets.
+test "any language is labeled about as it would be without the samples in other alphabets" (
+  seed: u32,
+) {
+  var rng = random.new(seed)
+  drawn = rng.sample(alphabets, 2 + rng.below(4))
+  (home, others) = (drawn[0], drawn[1..])
+  sampled = languages[..1 + rng.below(3)]
+  own = sampled.map(language => sample_in(home, language, 150))
+  foreign = List.filled_by(1 + rng.below(6), _ => {
+    sample_in(others[rng.below(others.size)], languages[rng.below(11)], 50 + rng.below(200))
+  })
+
+  (alone, together) = (Model.train(own), Model.train(foreign + own))
+  unsampled = List.filled_by(20, i => made_up.invent("Other", Int(seed) + 11 + i))
+  var cases: List<(Text, List<made_up.Language>)> = [("unknown", unsampled)]
+  for language in sampled { cases.push((language.name, [language])) }
+  for (name, writers) in cases {
+    messages = List.filled_by(120, i => {
+      written_in(home, writers[i % writers.size].text(1 + i / 20, i + 1))
+    })
+
+    expected = percent_called(name, alone, messages)
+    expect (percent_called(name, together, messages) - expected).abs() <= 5
   }
 }
