@@ -20,6 +20,7 @@ None.
 12. Asking who should take my conversation changes nothing in it.
 13. A quote, bracket or digit that I type between a space and a word is in that word's span.
 14. Where a span begins changes no letter's label, and so no share and no routing.
+15. Samples in other alphabets don't make my unrelated language count as one that was sampled.
 
 ## Other rules
 - Only whitespace ends a word. Emoji, symbols, invisible characters and invalid UTF-8 are skipped,
@@ -50,6 +51,8 @@ None.
   it's given more.
 - Samples that name the same language are learned together. Training is refused if there are no
   samples, more than eleven languages, a language with no letters, or one named "unknown".
+- A sample's alphabet is the one that has the most of its letters, by their bytes. Chinese characters
+  and Japanese kana count as one alphabet.
 - If two languages tie for largest, the first in the model's order is the one that's always needed.
 - Of two teams of one size, the one that misses fewer letters is taken, overlooked ones included. If
   they still tie, it's the one with the earliest counselor on the roster whom the other lacks.

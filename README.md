@@ -78,6 +78,9 @@ for the sample's language. A language with no sample is usually unknown, but one
 sampled language is taken for it, as Dutch is for Afrikaans, and French and Italian often are for
 English. One or two words alone are often unknown.
 
+Samples may be in different alphabets. Text in each is labeled about as it would be without the
+samples in the others. If a language is written in two alphabets, give it a sample for each.
+
 **Limits.** Punctuation alone doesn't end a word, so `thanks,ngiyabonga` is one word with one label,
 and a language can hide behind a comma that has no space. Styled letters, such as `𝐛𝐨𝐥𝐝` or
 `ｗｉｄｅ`, aren't read as plain ones, so they're unknown.
@@ -108,6 +111,9 @@ unknown text. One vector addition scores them all. After each word, a Viterbi se
 best labeling for each label, with a penalty for switching. A word's label is final 15 words later.
 When that begins a span, the labelings that disagree are dropped, since they never paid for a switch
 out of it.
+
+Unknown text is scored as a blur of the languages that share an alphabet. Training works out which
+alphabet each run fits best, so labeling does no more work for several than for one.
 
 On one core of a 2 GHz Xeon, bench/main.stet labels 70 to 100 MB a second, and trains on 840 KB in
 under 0.2 s.
@@ -169,10 +175,13 @@ check how it sorts every character in Unicode.
   that they open.
 - Text that's too short, foreign, or a tie between languages is unknown, and other text nearly
   always gets its own language.
+- Samples in other alphabets hardly change how often a language is found, or an unsampled one is
+  unknown. That's tried in eight alphabets.
 - A language is only left when another label beats it by the penalty, less the 2 bits of a tie.
 - The labels agree with those of a slow, plain labeler, and the search with brute force.
 - The score tables agree with a plain count of the samples, and with costs worked out by hand for
-  one, two and eleven languages.
+  one, two and eleven languages. With several alphabets, no run is better evidence for a language
+  than a plain count of its own alphabet's samples says.
 - `current_label` has an answer as soon as the delay has passed.
 - Equal shares come in the model's order, and the largest remainders are the ones rounded up.
 - Routing counts all but the last 15 words of the open message, under the labels that they end with.

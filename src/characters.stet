@@ -44,6 +44,25 @@ pub fn kind(c: Char) -> Kind {
   }
 }
 
+pub type Alphabet = unicode.Script
+
+// The alphabet that has the most of a text's letters, by their size, which is how they're scored.
+// It's none if there are no letters.
+pub fn main_alphabet(text: Str) -> Alphabet? {
+  var sizes = Map<Alphabet, Int>()
+  for c in text.chars {
+    if kind(c) is :letter { sizes.get_or_insert(alphabet_of(c), 0) += c.utf8_size() }
+  }
+
+  sizes.entry_list().max_by(entry => entry.value)?.key
+}
+
+// Japanese mixes its own two scripts with Chinese characters, so they count as one alphabet.
+fn alphabet_of(letter: Char) -> Alphabet {
+  script = unicode.script(letter)
+  if script is :hiragana | :katakana { :han } else { script }
+}
+
 // The UTF-8 of one or two characters, kept off the heap.
 pub type Utf8 { buffer: [u8; 8], size: Size } where size <= 8
 

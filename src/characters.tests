@@ -13,6 +13,14 @@ test kind {
   '\u{20e3}' => :skipped
 }
 
+test main_alphabet {
+  "Ṱhoho ya ḽiṅwalo"      => :latin
+  "напишите мне в Signal" => :cyrillic
+  "请在 Signal 上找我"    => :han
+  "たすけて"              => :han
+  "12 \u{301}?!"          => none
+}
+
 test can_cut_between {
   'a', 'b'               => true
   '語', '語'             => true

@@ -4,7 +4,7 @@
 // cost in each language, which is how surprising its last byte is after the first two. The costs
 // for all labels lie side by side in one row, so that one vector addition scores them all.
 import unicode
-import ./characters
+import ./characters { Alphabet }
 
 pub const max_languages = 11
 
@@ -58,19 +58,28 @@ pub inline fn Tables.costs(self, context: Context, byte: u8) -> read Row {
 // How often each byte came next, in some context.
 type Followers { counts: Map<u8, F64> = Map(), total: F64 = 0.0 }
 
-// What one language's samples have, after two bytes, after one, and anywhere.
-pub type Counts {
+// What some samples have, after two bytes, after one, and anywhere.
+type Runs {
   after_two: Map<Context, Followers> = Map(),
   after_one: Map<u8, Followers> = Map(),
   anywhere: Followers = Followers {},
 }
 
+// What one language's samples have, for each alphabet that any of them is written in.
+pub type Counts { by_alphabet: Map<Alphabet, Runs> = Map() }
+
 pub fn Counts.new() -> Counts { Counts {} }
 
-pub fn Counts.is_empty(self) -> Bool { @anywhere.counts.is_empty() }
+pub fn Counts.is_empty(self) -> Bool { @by_alphabet.is_empty() }
+
+pub fn Counts.learn(edit self, sample: Str) {
+  if characters.main_alphabet(sample) is some(alphabet) {
+    @by_alphabet.get_or_insert(alphabet, Runs {}).learn(sample)
+  }
+}
 
 // Keyboards differ in whether an accent is a character of its own, so each way counts for half.
-pub fn Counts.learn(edit self, sample: Str) {
+fn Runs.learn(edit self, sample: Str) {
   for spelling in [unicode.nfc(sample), unicode.nfd(sample)] {
     var context = word_start
     for c in (spelling + " ").chars {
@@ -89,7 +98,7 @@ pub fn Counts.learn(edit self, sample: Str) {
   }
 }
 
-fn Counts.add(edit self, context: Context, byte: u8) {
+fn Runs.add(edit self, context: Context, byte: u8) {
   @after_two.get_or_insert(context, Followers {}).add(byte)
   @after_one.get_or_insert(u8.wrap(context), Followers {}).add(byte)
   @anywhere.add(byte)
@@ -127,72 +136,136 @@ fn cost_of(chance: F64) -> u8 {
   u8((-chance.log2() * F64(units_per_bit)).round().to_int_clamped(0, unused_cost - 1))
 }
 
-// Unknown text is modeled as a blur of all the languages: partly their letters in any order, and
-// partly their pairs. So a language only wins on text that has its own spelling, and not just a
-// family likeness. One language alone has no family, and its pairs would count against it.
-fn unknown_cost(languages: [Counts], context: Context, byte: u8) -> u8 {
-  count = F64(languages.size)
-  alone = languages.sum(counts => counts.anywhere.frequency(byte)) / count
-  paired = languages.sum(counts => counts.chance_in_pair(context, byte)) / count
-  weight = 0.5 * (count - 1.0) / count
-  cost_of(with_floor(alone * (1.0 - weight) + paired * weight, unknown_floor) * unknown_advantage)
+// The languages that have samples in one alphabet. Each family is scored as if it were a model by
+// itself, since a blur of several alphabets would fit any text worse than a wrong language does.
+type Family { members: List<Member> = [] }
+type Member { language: Size, runs: Runs }
+
+fn families_of(languages: [Counts]) -> List<Family> {
+  var families = Map<Alphabet, Family>()
+  for language, counts in languages {
+    for alphabet, runs in counts.by_alphabet {
+      families.get_or_insert(alphabet, Family {}).members.push(Member { language, runs })
+    }
+  }
+
+  families.values()
 }
+
+// Unknown text is modeled as a blur of a family's languages: partly their letters in any order, and
+// partly their pairs. So a language only wins on text that has its own spelling, and not just a
+// family likeness. One language alone has no relatives, and its pairs would count against it.
+fn Family.unknown_chance(self, context: Context, byte: u8) -> F64 {
+  count = F64(@members.size)
+  @blur(context, byte, pair_weight: 0.5 * (count - 1.0) / count) * unknown_advantage
+}
+
+fn Family.blur(self, context: Context, byte: u8, pair_weight: F64) -> F64 {
+  count = F64(@members.size)
+  alone = @members.sum(member => member.runs.anywhere.frequency(byte)) / count
+  paired = @members.sum(member => member.runs.chance_in_pair(context, byte)) / count
+  with_floor(alone * (1.0 - pair_weight) + paired * pair_weight, unknown_floor)
+}
+
+// How likely the whole run is in this family's alphabet. It takes pairs to tell some alphabets
+// apart, such as Hindi's and Tamil's, which have the same bytes in another order.
+fn Family.fit(self, context: Context, byte: u8) -> F64 {
+  first = context >> 8
+  @blur(0, u8(first), pair_weight: 0.0) * @blur(first, u8.wrap(context), pair_weight: 0.5)
+    * @blur(context, byte, pair_weight: 0.5)
+}
+
+// The family that fits a run best says what it costs as unknown text. A language that's in several
+// families is scored by the one of them that fits best.
+fn row_of(families: [Family], languages: Int, context: Context, byte: u8) -> Row {
+  claim is_padded(result, languages)
+
+  var ranked = List.filled_by(families.size, i => (families[i].fit(context, byte), i))
+  ranked.sort_by(((fit, _)) => -fit)
+  best = ranked[0].1
+  unknown = families[best].unknown_chance(context, byte)
+  var chances = [0.0; max_languages]
+  for (_, i) in reverse ranked {
+    scale = unknown / families[i].unknown_chance(context, byte)
+    for member in families[i].members {
+      chance = member.runs.chance(context, byte)
+
+      // Three bytes can seem to be of the wrong alphabet, so the other families' languages are
+      // scaled to stand against unknown text as they do in their own family. There's a limit: they
+      // pay in full for beginning a foreign letter, and gain nothing by the rest of it. Without
+      // that, they could claim an alphabet that their samples only quote.
+      limit = if begins_letter(byte) { chance } else { unknown }
+      chances[member.language] = if i == best { chance } else { min(chance * scale, limit) }
+    }
+  }
+
+  var row = [unused_cost; lanes]
+  row[unknown_lane] = cost_of(unknown)
+  for language in 0..languages { row[language + 1] = cost_of(chances[language]) }
+  row
+}
+
+fn begins_letter(byte: u8) -> Bool { byte is not ' ' | 0x80..=0xbf }
 
 pub fn build(languages: [Counts]) -> Tables {
   require 1 <= languages.size <= max_languages
   claim result.languages == languages.size
 
+  families = families_of(languages)
+  all_runs = languages.flat_map(counts => counts.by_alphabet.values())
+
   // No word has the byte 0, so it stands for every byte that the samples lack.
-  var alphabet: List<u8> = [0], places = [u8(0); 256]
-  for byte in languages.flat_map(counts => counts.anywhere.counts.keys()) {
-    invariant every place in places { place < alphabet.size }
+  var known_bytes: List<u8> = [0], places = [u8(0); 256]
+  for byte in all_runs.flat_map(runs => runs.anywhere.counts.keys()) {
+    invariant every place in places { place < known_bytes.size }
 
     if places[byte] == 0 {
-      places[byte] = u8(alphabet.size)
-      alphabet.push(byte)
+      places[byte] = u8(known_bytes.size)
+      known_bytes.push(byte)
     }
   }
 
   // A context that no sample has is scored by its second byte alone.
   var blocks = Box.of([u32(0); 0x1_0000]), rows = List<Row>()
-  for i, second in alphabet {
-    invariant rows.size == alphabet.size * i
+  for i, second in known_bytes {
+    invariant rows.size == known_bytes.size * i
 
-    add_block(edit rows, languages, alphabet, advance(0, second))
+    add_block(edit rows, families, languages.size, known_bytes, advance(0, second))
   }
 
   for context in 0..0x1_0000 {
-    blocks[context] = u32(alphabet.size * places[context & 0xff])
+    blocks[context] = u32(known_bytes.size * places[context & 0xff])
   }
 
-  for context in Set.of(languages.flat_map(counts => counts.after_two.keys())) {
+  for context in Set.of(all_runs.flat_map(runs => runs.after_two.keys())) {
     blocks[context] = u32(rows.size)
-    add_block(edit rows, languages, alphabet, context)
+    add_block(edit rows, families, languages.size, known_bytes, context)
   }
 
   Tables { blocks, places, rows, languages: languages.size }
 }
 
-fn add_block(edit rows: List<Row>, languages: [Counts], alphabet: [u8], context: Context) {
-  proved require every row in rows { is_padded(row, languages.size) }
-  claim every row in rows { is_padded(row, languages.size) }
-  claim rows.size == old rows.size + alphabet.size
+fn add_block(
+  edit rows: List<Row>,
+  families: [Family],
+  languages: Int,
+  bytes: [u8],
+  context: Context,
+) {
+  proved require every row in rows { is_padded(row, languages) }
+  claim every row in rows { is_padded(row, languages) }
+  claim rows.size == old rows.size + bytes.size
 
-  for byte in alphabet {
-    var row = [unused_cost; lanes]
-    row[unknown_lane] = unknown_cost(languages, context, byte)
-    for i, counts in languages { row[i + 1] = cost_of(counts.chance(context, byte)) }
-    rows.push(row)
-  }
+  for byte in bytes { rows.push(row_of(families, languages, context, byte)) }
 }
 
-fn Counts.chance(self, context: Context, byte: u8) -> F64 {
+fn Runs.chance(self, context: Context, byte: u8) -> F64 {
   estimate = @chance_in_pair(context, byte)
   if @after_two.get(context) is some(seen) { seen.chance(byte, estimate) } else { estimate }
 }
 
 // Looks only at the second byte of the context.
-fn Counts.chance_in_pair(self, context: Context, byte: u8) -> F64 {
+fn Runs.chance_in_pair(self, context: Context, byte: u8) -> F64 {
   estimate = with_floor(@anywhere.frequency(byte), language_floor)
   if @after_one.get(u8.wrap(context)) is some(seen) {
     seen.chance(byte, estimate)

@@ -57,12 +57,13 @@ test "case, digits, punctuation and the way that an accent is typed teach nothin
 test "every run costs what the counts say, whether or not it has a row of its own" {
   counts = learned("sawubona ṱhoho šala")
   tables = build([counts])
+  [runs] = counts.by_alphabet.values() else panic("the sample is in one alphabet")
   bytes = "a ohzšж".bytes
   for first in bytes {
     for second in bytes {
       context = advance(u16(first), second)
       for byte in bytes {
-        expect tables.costs(context, byte)[1] == cost_of(counts.chance(context, byte))
+        expect tables.costs(context, byte)[1] == cost_of(runs.chance(context, byte))
       }
     }
   }

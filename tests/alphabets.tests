@@ -2,7 +2,7 @@
 import random
 import ../made_up
 import ../spotter { Model, Sample }
-import ./helpers { described, english, languages, routed, zulu }
+import ./helpers { alphabets, described, english, languages, routed, written_in, zulu }
 
 const russian = Sample { language: "Russian", text: "мне нужна помощь" }
 const greek = Sample { language: "Greek", text: "χρειάζομαι βοήθεια" }
@@ -31,26 +31,22 @@ test "Latin and Greek samples don't make Mongolian count as Russian" {
   }
 }
 
-// These have letters of one to three bytes. Some share their first byte, and most share their last.
-const alphabets: List<Text> = [
-  "abcdefghijklmnopqrstuvwxyzšṱê",
-  "абвгдежзиклмнопрстуфхцчшщыэюя",
-  "αβγδεζηθικλμνξοπρστυφχψωάέήίό",
-  "ابتثجحخدذرزسشصضطظعغفقكلمنهوية",
-  "अकखगघचछजझटठडढणतथदधनपफबभमयरलवस",
-  "அஆஇஈஉஊஎஏஐஒஓகஙசஞடணதநனபமயரறலளழவ",
-  "กขคงจฉชซญดตถทธนบปผพฟมยรลวศสหอ",
-  "的一是不了人我在有他这中大来上国个到说们为子和你地出道也时",
-]
+test "one short word in another alphabet is found" {
+  expect described(Model.train([english, russian, greek]), "мне нужна help помощь")
+    == "Russian 0..18 (8), English 18..23 (4), Russian 23..35 (6)"
+}
 
-fn written_in(alphabet: Str, text: Str) -> Text {
-  (latin, letters) = (alphabets[0].char_list(), alphabet.char_list())
-  var written = ""
-  for c in text.chars {
-    written.push_char(if latin.find(c) is some(i) { letters[i] } else { c })
-  }
+test "a sample that quotes another alphabet doesn't take it from those that are written in it" {
+  quoting = Sample { ..russian, text: russian.text.repeat(9) + " WhatsApp Signal Google Linkedin" }
+  model = Model.train([english, quoting, greek])
+  expect described(model, "ngicela ungisize") == "unknown 0..16 (15)"
+  expect described(model, "please help me") == "English 0..14 (12)"
+}
 
-  written
+test "a language can have samples in two alphabets" {
+  model = Model.train([english, Sample { ..russian, language: "English" }])
+  expect described(model, "please help me мне нужна помощь") == "English 0..45 (26)"
+  expect described(model, "ngicela ungisize") == "unknown 0..16 (15)"
 }
 
 fn sample_in(alphabet: Str, language: made_up.Language, words: Size) -> Sample {

@@ -13,6 +13,28 @@ pub fn model_of(count: Size) -> Model {
   Model.train(samples(count)) catch e { panic("{e}") }
 }
 
+// These have letters of one to three bytes. Some share their first byte, and most share their last.
+pub const alphabets: List<Text> = [
+  "abcdefghijklmnopqrstuvwxyzšṱê",
+  "абвгдежзиклмнопрстуфхцчшщыэюя",
+  "αβγδεζηθικλμνξοπρστυφχψωάέήίό",
+  "ابتثجحخدذرزسشصضطظعغفقكلمنهوية",
+  "अकखगघचछजझटठडढणतथदधनपफबभमयरलवस",
+  "அஆஇஈஉஊஎஏஐஒஓகஙசஞடணதநனபமயரறலளழவ",
+  "กขคงจฉชซญดตถทธนบปผพฟมยรลวศสหอ",
+  "的一是不了人我在有他这中大来上国个到说们为子和你地出道也时",
+]
+
+pub fn written_in(script: Str, text: Str) -> Text {
+  (latin, letters) = (alphabets[0].char_list(), script.char_list())
+  var written = ""
+  for c in text.chars {
+    written.push_char(if latin.find(c) is some(i) { letters[i] } else { c })
+  }
+
+  written
+}
+
 pub const english = Sample {
   language: "English",
   text: "please help me, I need to talk to someone. Thank you",

@@ -2,8 +2,8 @@
 // code or constant with them.
 import random
 import unicode
-import ../src/tables { Counts }
-import ./helpers { languages }
+import ../src/tables { Counts, Tables }
+import ./helpers { alphabets, languages, written_in }
 
 // Every run of three bytes in a sample of lower-case words, for both ways to type an accent.
 fn runs_in(sample: Str) -> List<[u8; 3]> {
@@ -47,28 +47,36 @@ fn is_cost_of(cost: u8, likelihood: F64) -> Bool {
   (F64(cost) - (-8.0 * likelihood.log2()).clamp(0.0, 254.0)).abs() <= 0.500_001
 }
 
-test "every lane of a row costs what the samples say" (seed: u32) {
-  var rng = random.new(seed)
-  texts = languages[..1 + seed % 11].map(each => each.text(1 + rng.below(30), seed))
-  all = texts.map(text => runs_in(text))
-  scores = tables.build(texts.map(text => {
+fn tables_of(texts: [Text]) -> Tables {
+  tables.build(texts.map(text => {
     var counts = Counts.new()
     counts.learn(text)
     counts
   }))
+}
 
+// Two times in three, a byte is the sample's own.
+fn altered_run(known: [[u8; 3]], edit rng: random.Rng) -> [u8; 3] {
+  var run = copy known[rng.below(known.size)]
+  for edit byte in run {
+    match rng.below(6) {
+      0 => byte = u8(rng.below(256))
+      1 => byte = known[rng.below(known.size)][2]
+      else => {}
+    }
+  }
+
+  run
+}
+
+test "every lane of a row costs what the samples say" (seed: u32) {
+  var rng = random.new(seed)
+  texts = languages[..1 + seed % 11].map(each => each.text(1 + rng.below(30), seed))
+  all = texts.map(text => runs_in(text))
+  scores = tables_of(texts)
   known = all.flatten()
   for _ in 0..30 {
-    // Two times in three, a byte is the sample's own.
-    var run = copy known[rng.below(known.size)]
-    for edit byte in run {
-      match rng.below(6) {
-        0 => byte = u8(rng.below(256))
-        1 => byte = known[rng.below(known.size)][2]
-        else => {}
-      }
-    }
-
+    run = altered_run(known, edit rng)
     row = scores.costs(u16(run[0]) * 256 + u16(run[1]), run[2])
     expect is_cost_of(row[0], unknown_chance(all, run[1], run[2]))
     for i, runs in all {
@@ -76,5 +84,26 @@ test "every lane of a row costs what the samples say" (seed: u32) {
     }
 
     expect row[all.size + 1..].all(cost => cost == 255)
+  }
+}
+
+// Two costs are rounded, so their difference can be off by one.
+test "other alphabets make no run better evidence for a language than its own alphabet does" (
+  seed: u32,
+) {
+  var rng = random.new(seed)
+  drawn = rng.sample(alphabets, 2 + rng.below(3))
+  own = languages[..1 + seed % 3].map(each => written_in(drawn[0], each.text(20, seed)))
+  foreign = drawn[1..].map(alphabet => written_in(alphabet, languages[3].text(20, seed)))
+  all = own.map(text => runs_in(text))
+  scores = tables_of(own + foreign)
+  known = (own + foreign).flat_map(text => runs_in(text))
+  for _ in 0..30 {
+    run = altered_run(known, edit rng)
+    row = scores.costs(u16(run[0]) * 256 + u16(run[1]), run[2])
+    for i, runs in all {
+      alone = 8.0 * (chance(runs, run[..2], run[2]) / unknown_chance(all, run[1], run[2])).log2()
+      expect row[i + 1] == 254 or F64(row[0]) - F64(row[i + 1]) <= alone + 1.000_001
+    }
   }
 }
