@@ -53,6 +53,8 @@ None.
   samples, more than eleven languages, a language with no letters, or one named "unknown".
 - A sample's alphabet is the one that has the most of its letters, by their bytes. Chinese characters
   and Japanese kana count as one alphabet.
+- A language's samples in a second alphabet are strays if another language has over ten times as
+  much in it. They're learned, but have no say in what unknown text looks like.
 - If two languages tie for largest, the first in the model's order is the one that's always needed.
 - Of two teams of one size, the one that misses fewer letters is taken, overlooked ones included. If
   they still tie, it's the one with the earliest counselor on the roster whom the other lacks.

@@ -138,32 +138,47 @@ fn cost_of(chance: F64) -> u8 {
 
 // The languages that have samples in one alphabet. Each family is scored as if it were a model by
 // itself, since a blur of several alphabets would fit any text worse than a wrong language does.
-type Family { members: List<Member> = [] }
+type Family { members: List<Member> = [], blurred: List<Runs> = [] }
 type Member { language: Size, runs: Runs }
 
 fn families_of(languages: [Counts]) -> List<Family> {
   var families = Map<Alphabet, Family>()
   for language, counts in languages {
     for alphabet, runs in counts.by_alphabet {
-      families.get_or_insert(alphabet, Family {}).members.push(Member { language, runs })
+      edit family = families.get_or_insert(alphabet, Family {})
+      family.members.push(Member { language, runs })
+      if not counts.only_strays_into(alphabet, languages) { family.blurred.push(runs) }
     }
   }
 
   families.values()
 }
 
+// A Russian sample that just says "ok" shouldn't weigh as much in the Latin blur as English does.
+fn Counts.only_strays_into(self, alphabet: Alphabet, languages: [Counts]) -> Bool {
+  size = @size_in(alphabet)
+  @by_alphabet.any((other, _) => @size_in(other) > size)
+    and languages.any(counts => counts.size_in(alphabet) > stray_ratio * size)
+}
+
+const stray_ratio = 10.0
+
+fn Counts.size_in(self, alphabet: Alphabet) -> F64 {
+  if @by_alphabet.get(alphabet) is some(runs) { runs.anywhere.total } else { 0.0 }
+}
+
 // Unknown text is modeled as a blur of a family's languages: partly their letters in any order, and
 // partly their pairs. So a language only wins on text that has its own spelling, and not just a
 // family likeness. One language alone has no relatives, and its pairs would count against it.
 fn Family.unknown_chance(self, context: Context, byte: u8) -> F64 {
-  count = F64(@members.size)
+  count = F64(@blurred.size)
   @blur(context, byte, pair_weight: 0.5 * (count - 1.0) / count) * unknown_advantage
 }
 
 fn Family.blur(self, context: Context, byte: u8, pair_weight: F64) -> F64 {
-  count = F64(@members.size)
-  alone = @members.sum(member => member.runs.anywhere.frequency(byte)) / count
-  paired = @members.sum(member => member.runs.chance_in_pair(context, byte)) / count
+  count = F64(@blurred.size)
+  alone = @blurred.sum(runs => runs.anywhere.frequency(byte)) / count
+  paired = @blurred.sum(runs => runs.chance_in_pair(context, byte)) / count
   with_floor(alone * (1.0 - pair_weight) + paired * pair_weight, unknown_floor)
 }
 

@@ -86,3 +86,15 @@ test "any language is labeled about as it would be without the samples in other 
     expect (percent_called(name, together, messages) - expected).abs() <= 5
   }
 }
+
+// A caller may give each message as a sample, and a few of them will be no more than this.
+test "a stray word that's a sample by itself doesn't make other text count as sampled" {
+  own = [sample_in(alphabets[0], languages[0], 150)]
+  foreign = [1, 2, 3].map(i => sample_in(alphabets[i], languages[i], 150))
+  strays = foreign.map(sample => Sample { ..sample, text: "ok" })
+  (alone, together) = (Model.train(own), Model.train(own + foreign + strays))
+  for seed in 100..300 {
+    message = made_up.invent("Other", seed).text(3, 1)
+    expect described(together, message) == described(alone, message)
+  }
+}
