@@ -1,6 +1,6 @@
 // Letters in a style, such as bold or circled, which count but aren't read as plain ones.
-import ../spotter { Conversation, Model }
-import ./helpers { described, english, routed, zulu }
+import ../spotter { Conversation, Model, Sample }
+import ./helpers { alphabets, described, english, is_styled_letter, routed, zulu }
 
 test "circled letters are unknown, and raise a doubt" {
   model = Model.train([english, zulu])
@@ -22,4 +22,23 @@ test "squared letters are unknown, and one that's an emoji isn't counted" {
 test "emoji, flags, circled digits and signs aren't letters" {
   expect described(Model.train([english, zulu]), "please help me 🅰\u{fe0f} 🆘 🇿🇦 ① ©")
     == "English 0..43 (12)"
+}
+
+test "a word in any style of any letter is counted, and is unknown unless a sample has it" {
+  set_time_limit(120s)
+  latin = [english, zulu]
+  others = alphabets[1..].map(letters => Sample { language: letters, text: letters })
+  model = Model.train(each(latin[..1], latin[..], (latin + others)[..]))
+  for code in 0..0x2_0000 {
+    c = Char.of(u32(code)) else continue
+    if not is_styled_letter(c) { continue }
+    message = "please help me " + "{c}".repeat(5)
+    expect described(model, message) == "English 0..15 (12), unknown 15..{message.size} (5)"
+  }
+}
+
+test "a sample can teach styled letters, and they aren't plain ones" {
+  model = Model.train([english, Sample { language: "Circled", text: "ⓝⓖⓘⓒⓔⓛⓐ ⓤⓝⓖⓘⓢⓘⓩⓔ" }])
+  expect described(model, "ⓝⓖⓘⓒⓔⓛⓐ") == "Circled 0..21 (7)"
+  expect described(model, "ngicela") == "unknown 0..7 (7)"
 }
