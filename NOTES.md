@@ -21,12 +21,15 @@ None.
 13. A quote, bracket or digit that I type between a space and a word is in that word's span.
 14. Where a span begins changes no letter's label, and so no share and no routing.
 15. Samples in other alphabets don't make my unrelated language count as one that was sampled.
+16. What I write in styled letters is counted, and is unknown unless a sample has those letters.
 
 ## Other rules
 - Only whitespace ends a word. Emoji, symbols, invisible characters and invalid UTF-8 are skipped,
   as digits and punctuation are. So are signs that Unicode calls letters but gives no script, such
   as the apostrophe `ʼ`, and `ŉ` is read as `n`. Two invisible characters do count as letters:
   U+115F and U+1160, which stand for the missing part of a Korean syllable.
+- The styled letters that Unicode files as symbols are its seven whole alphabets in parentheses,
+  circles and squares. Lone signs with a letter in them, such as ®, 🄫 and 🆥, are skipped.
 - A span begins just after the last whitespace before its first word, whatever its label. The first
   span begins at 0, and one inside a long run with no whitespace begins at its first letter.
 - An accent, a joiner or a skin tone that's typed straight after a space makes one character with

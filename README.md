@@ -82,8 +82,9 @@ Samples may be in different alphabets. Text in each is labeled about as it would
 samples in the others. If a language is written in two alphabets, give it a sample for each.
 
 **Limits.** Punctuation alone doesn't end a word, so `thanks,ngiyabonga` is one word with one label,
-and a language can hide behind a comma that has no space. Styled letters, such as `𝐛𝐨𝐥𝐝` or
-`ｗｉｄｅ`, aren't read as plain ones, so they're unknown.
+and a language can hide behind a comma that has no space. Styled letters, such as `𝐛𝐨𝐥𝐝`,
+`ｗｉｄｅ`, `ⓡⓘⓝⓖⓔⓓ`, `🅂🅀🅄🄰🅁🄴` or `⒫⒜⒭⒠⒩`, count as letters but aren't read as plain ones, so
+they're unknown unless a sample has them. The five that are also emoji (Ⓜ 🅰 🅱 🅾 🅿) don't count.
 
 ## Routing
 Call `route` at any moment, with the counselors who are free, in your order of preference. It counts
@@ -177,6 +178,7 @@ check how it sorts every character in Unicode.
   always gets its own language.
 - Samples in other alphabets hardly change how often a language is found, or an unsampled one is
   unknown. That's tried in eight alphabets.
+- A word in styled letters is counted, and is unknown. That's tried with each such letter.
 - A language is only left when another label beats it by the penalty, less the 2 bits of a tie.
 - The labels agree with those of a slow, plain labeler, and the search with brute force.
 - The score tables agree with a plain count of the samples, and with costs worked out by hand for

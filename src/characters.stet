@@ -26,6 +26,10 @@ pub fn kind(c: Char) -> Kind {
     // These letters are invisible, and people paste them as blanks.
     '\u{3164}' | '\u{ffa0}' => :skipped
 
+    // Unicode files the letters in parentheses, circles and squares as symbols. Five are emoji too.
+    'Ⓜ' | '🅰' | '🅱' | '🅾' | '🅿' => :skipped
+    '⒜'..='⒵' | 'Ⓐ'..='Ⓩ' | 'ⓐ'..='ⓩ' | '🄐'..='🄩' | '🄰'..='🅉' | '🅐'..='🅩' | '🅰'..='🆉' => :letter
+
     else => match unicode.category(c) {
       :uppercase_letter | :lowercase_letter | :titlecase_letter => :letter
       // Those that belong to no script are signs, such as the apostrophe U+02BC.

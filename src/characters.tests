@@ -1,4 +1,5 @@
 import unicode
+import ../tests/helpers { is_enclosed_letter }
 
 test kind {
   'q'        => :letter
@@ -73,9 +74,15 @@ test "what joins a space is what a reader sees as part of it, and is no digit or
 
 test "digits and punctuation are skipped, spaces are spaces, and letters count" {
   set_time_limit(120s)
-  var uncounted = List<Char>(), signs = 0
+  var uncounted = List<Char>(), signs = 0, enclosed = 0
   for code in 0..0x11_0000 {
     c = Char.of(u32(code)) else continue
+    if is_enclosed_letter(c) {
+      expect kind(c) == :letter
+      enclosed += 1
+      continue
+    }
+
     if unicode.is_digit(c) or unicode.is_punctuation_or_symbol(c) { expect kind(c) == :skipped }
     expect (kind(c) is :space) == c.is_space()
     if kind(c) is :letter {
@@ -87,6 +94,7 @@ test "digits and punctuation are skipped, spaces are spaces, and letters count" 
 
   expect uncounted == ['\u{e33}', '\u{eb3}', '\u{3164}', '\u{ffa0}']
   expect signs == 66
+  expect enclosed == 7 * 26 - 5
 }
 
 // Unicode's category alone isn't enough: it also gives blanks, apostrophes and dashes as letters.
@@ -95,7 +103,7 @@ test "a letter can be seen, belongs to an alphabet, and is scored without any pu
   var invisible = List<Char>(), stray = List<Char>(), punctuated = List<Char>()
   for code in 0..0x11_0000 {
     c = Char.of(u32(code)) else continue
-    if kind(c) is not :letter { continue }
+    if kind(c) is not :letter or is_enclosed_letter(c) { continue }
     parts = unicode.nfkc("{c}").char_list()
     if unicode.is_default_ignorable(c) { invisible.push(c) }
     if not has_script(c) and not parts.any(part => has_script(part)) { stray.push(c) }

@@ -68,6 +68,11 @@ pub fn is_styled_letter(c: Char) -> Bool {
     and not is_in(emoji_ranges, c)
 }
 
+// One in a circle, a square or parentheses.
+pub fn is_enclosed_letter(c: Char) -> Bool {
+  unicode.category(c) is :other_symbol and is_styled_letter(c)
+}
+
 // A message's spans on one line, each with its number of letters.
 pub fn described(model: Model, message: Str) -> Text {
   model.label(message).spans
@@ -85,7 +90,7 @@ pub fn routed(model: Model, message: Str) -> Routing {
 
 // Characters of every kind and size, and sequences that a reader sees as one character.
 const oddities: List<Text> = singles.char_list().map(c => "{c}") + sequences + emoji
-const singles = "7,-'…٣\u{600}@[`\{\u{0}\n\t\u{a0}\u{3000}ZŠ\u{212a}ж語𐐀\u{301}\u{200d}"
+const singles = "7,-'…٣\u{600}@[`\{\u{0}\n\t\u{a0}\u{3000}ZŠ\u{212a}ж語𐐀Ⓝ🅽🅰\u{301}\u{200d}"
 const sequences: List<Text> = ["t\u{32d}", "क्ष", "\u{1100}\u{1161}\u{11a8}"]
 const emoji: List<Text> = ["😀", "👩\u{200d}⚕\u{fe0f}", "🇿🇦", "1\u{fe0f}\u{20e3}"]
 

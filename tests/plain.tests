@@ -4,7 +4,7 @@
 import unicode
 import ../spotter { Label, Model, Span }
 import ../src/tables { Counts, Tables }
-import ./helpers { damaged_text, samples }
+import ./helpers { damaged_text, is_enclosed_letter, samples }
 
 // `scored` is the word's folded bytes, after the two that come before them.
 data Word { start: Int, letters: Int, scored: List<u8> }
@@ -13,6 +13,7 @@ fn are_joined(a: Str, b: Str) -> Bool { unicode.grapheme_count(a + b) == 1 }
 
 // A few of Unicode's letters act as accents, one is an emoji, and some are blanks or signs.
 fn is_letter(c: Char) -> Bool {
+  if is_enclosed_letter(c) { return true }
   is_blank = unicode.is_default_ignorable(c) and not are_joined("\u{1100}", "{c}")
   is_sign = unicode.script(c) is :common and unicode.category(c).label is "Lm" | "Lo"
   unicode.is_letter(c) and not are_joined("😀\u{200d}", "{c}") and not is_blank and not is_sign

@@ -3,7 +3,9 @@ import random
 import unicode
 import ../made_up
 import ../spotter { Conversation, Label, Model, Sample }
-import ./helpers { damaged_text, languages, messy_text, model_of, samples, send_in_chunks }
+import ./helpers {
+  damaged_text, is_enclosed_letter, languages, messy_text, model_of, samples, send_in_chunks,
+}
 
 // Training takes longer than labeling, so each test labels several messages with one model.
 fn seeds(seed: u32) -> List<Int> { List.filled_by(12, i => Int(seed) * 12 + i) }
@@ -31,7 +33,8 @@ test "no span begins inside what a reader sees as one character" (seed: u32, noi
 
 fn label_of_each_letter(model: Model, text: Str) -> List<Label> {
   model.label(text).spans.flat_map(span => {
-    List.filled(text[span.start..span.end].char_list().count(c => unicode.is_letter(c)), span.label)
+    chars = text[span.start..span.end].char_list()
+    List.filled(chars.count(c => unicode.is_letter(c) or is_enclosed_letter(c)), span.label)
   })
 }
 
