@@ -97,3 +97,9 @@ pub proof fn ascii_digits_and_punctuation_are_skipped(c: Char) {
   require c is '!'..='~', c is not 'a'..='z' | 'A'..='Z'
   claim kind(c) is :skipped
 }
+
+// Unicode calls these letters, but they change nothing either.
+pub proof fn signs_beside_numbers_are_skipped(c: Char) {
+  require c is 'º' | 'ª' | '\u{b5}'
+  claim kind(c) is :skipped
+}
