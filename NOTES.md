@@ -22,6 +22,7 @@ None.
 14. Where a span begins changes no letter's label, and so no share and no routing.
 15. Samples in other alphabets don't make my unrelated language count as one that was sampled.
 16. What I write in styled letters is counted, and is unknown unless a sample has those letters.
+17. Typing `º`, `ª` or the micro sign `µ` changes no letter's label and no share.
 
 ## Other rules
 - Only whitespace ends a word. Emoji, symbols, invisible characters and invalid UTF-8 are skipped,

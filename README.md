@@ -86,6 +86,9 @@ and a language can hide behind a comma that has no space. Styled letters, such a
 `ｗｉｄｅ`, `ⓡⓘⓝⓖⓔⓓ`, `🅂🅀🅄🄰🅁🄴` or `⒫⒜⒭⒠⒩`, count as letters but aren't read as plain ones, so
 they're unknown unless a sample has them. The five that are also emoji (Ⓜ 🅰 🅱 🅾 🅿) don't count.
 
+`º`, `ª` and the micro sign `µ` are skipped as `°` is, in samples too, but the Greek letter mu
+counts. So does a real letter in a drawn face, such as `¯\_(ツ)_/¯`, which can make an unknown span.
+
 ## Routing
 Call `route` at any moment, with the counselors who are free, in your order of preference. It counts
 the letters of the finished messages, and of each word in the open one whose label is final, which
@@ -132,8 +135,8 @@ smaller sets. With all eleven and a roster of 10,000, that takes under 15 ms.
 - ASCII quotes, brackets and digits that are typed between whitespace and a word are in that word's
   span.
 - For a given model and penalty, the labels depend only on the message's letters, accents and
-  spaces. Adding or removing an ASCII digit or punctuation mark between two characters changes no
-  letter's label.
+  spaces. Adding or removing an ASCII digit or punctuation mark, `º`, `ª` or `µ` between two
+  characters changes no letter's label.
 - The spans don't depend on the chunks, or on earlier messages.
 - Each span's `letters` is the number of letters in it.
 - The shares, of a message or a conversation, give the exact number of letters under each label that
@@ -146,6 +149,9 @@ smaller sets. With all eleven and a roster of 10,000, that takes under 15 ms.
 **Proved of routing,** for any conversation and any roster:
 - The letters that count are those of the finished messages, and those of the open message that
   already have their label. Words that are still waiting for one don't count.
+
+`º`, `ª` and the micro sign `µ` are skipped as `°` is, in samples too, but the Greek letter mu
+counts. So does a real letter in a drawn face, such as `¯\_(ツ)_/¯`, which can make an unknown span.
 - Each counted letter is read by a member of the team, reported as missed, or reported as unknown,
   and only one of these.
 - A language is needed if it's the largest, or has more letters than `overlook`. The needed and the
@@ -173,7 +179,7 @@ check how it sorts every character in Unicode.
 - No span splits what a reader sees as one character, such as a joined emoji, a Korean syllable
   typed in parts or a space with an accent on it.
 - Digits and punctuation beyond ASCII, such as `“` and `«`, change no label, and go with the word
-  that they open.
+  that they open. In a sample, `º`, `ª` and `µ` teach nothing.
 - Text that's too short, foreign, or a tie between languages is unknown, and other text nearly
   always gets its own language.
 - Samples in other alphabets hardly change how often a language is found, or an unsampled one is

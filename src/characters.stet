@@ -23,6 +23,9 @@ pub fn kind(c: Char) -> Kind {
       | '\u{110cd}' => :prefix
     // This letter is an emoji, which can be joined to another.
     '\u{2139}' => :skipped
+    // These letters are typed as signs beside numbers. The last is the micro sign, and not a Greek
+    // mu.
+    'º' | 'ª' | '\u{b5}' => :skipped
     // These letters are invisible, and people paste them as blanks.
     '\u{3164}' | '\u{ffa0}' => :skipped
 

@@ -92,8 +92,8 @@ test "digits and punctuation are skipped, spaces are spaces, and letters count" 
     }
   }
 
-  expect uncounted == ['\u{e33}', '\u{eb3}', '\u{3164}', '\u{ffa0}']
-  expect signs == 66
+  expect uncounted == ['ª', 'º', '\u{e33}', '\u{eb3}', '\u{3164}', '\u{ffa0}']
+  expect signs == 67
   expect enclosed == 7 * 26 - 5
 }
 

@@ -15,7 +15,8 @@ fn are_joined(a: Str, b: Str) -> Bool { unicode.grapheme_count(a + b) == 1 }
 fn is_letter(c: Char) -> Bool {
   if is_enclosed_letter(c) { return true }
   is_blank = unicode.is_default_ignorable(c) and not are_joined("\u{1100}", "{c}")
-  is_sign = unicode.script(c) is :common and unicode.category(c).label is "Lm" | "Lo"
+  is_sign = c is 'º' | 'ª' | '\u{b5}'
+    or (unicode.script(c) is :common and unicode.category(c).label is "Lm" | "Lo")
   unicode.is_letter(c) and not are_joined("😀\u{200d}", "{c}") and not is_blank and not is_sign
 }
 
