@@ -48,7 +48,7 @@ Call Sipho
 | Call | What it does |
 |-|-|
 | `Model.train(samples)` | Builds the score tables, which all conversations then share. |
-| `Conversation.new(model, switch_penalty)` | The penalty is optional: 10 to 1,000 bits, and 14 by default. Raise it for fewer switches. |
+| `Conversation.new(model, switch_penalty)` | The penalty is optional: 10 to 1,000 bits, and 14 by default. Raise it for fewer switches, which also come later. See Limits, below. |
 | `conversation.push(chunk)` | Takes more bytes, and returns the spans that have ended. They are never revised. |
 | `conversation.current_label()` | The label of the span that's still open, once that's decided. |
 | `conversation.finish()` | Ends the message, and returns its remaining spans and its shares. |
@@ -81,10 +81,19 @@ English. One or two words alone are often unknown.
 Samples may be in different alphabets. Text in each is labeled about as it would be without the
 samples in the others. If a language is written in two alphabets, give it a sample for each.
 
-**Limits.** Punctuation alone doesn't end a word, so `thanks,ngiyabonga` is one word with one label,
-and a language can hide behind a comma that has no space. Styled letters, such as `𝐛𝐨𝐥𝐝`,
-`ｗｉｄｅ`, `ⓡⓘⓝⓖⓔⓓ`, `🅂🅀🅄🄰🅁🄴` or `⒫⒜⒭⒠⒩`, count as letters but aren't read as plain ones, so
-they're unknown unless a sample has them. The five that are also emoji (Ⓜ 🅰 🅱 🅾 🅿) don't count.
+**Limits.** Only whitespace ends a word. Punctuation, emoji and other symbols don't, so
+`thanks,ngiyabonga` and `thanks😭ngiyabonga` are each one word with one label, and a language can
+hide behind any of them that has no space. One isiXhosa word after an English sentence was found 82%
+of the time after a space, and 45% after `😭` with no space.
+
+A high penalty doesn't only give fewer switches. It also makes them late, since a word's label is
+final after 15 more words, and the evidence for a switch can take longer than that to gather. With
+Afrikaans at words 300 to 500 of an English message, the span was right at a penalty of 100, but ran
+from 321 to 530 at 500, and from 371 to 581 at 1,000.
+
+Styled letters, such as `𝐛𝐨𝐥𝐝`, `ｗｉｄｅ`, `ⓡⓘⓝⓖⓔⓓ`, `🅂🅀🅄🄰🅁🄴` or `⒫⒜⒭⒠⒩`, count as letters but
+aren't read as plain ones, so they're unknown unless a sample has them. The five that are also emoji
+(Ⓜ 🅰 🅱 🅾 🅿) don't count.
 
 `º`, `ª` and the micro sign `µ` are skipped as `°` is, in samples too, but the Greek letter mu
 counts. So does a real letter in a drawn face, such as `¯\_(ツ)_/¯`, which can make an unknown span.

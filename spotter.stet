@@ -25,7 +25,7 @@ pub type Routing = routing.Routing
 pub type RoutingError = routing.RoutingError
 
 // How many bits of evidence it takes to switch language, from 10 to 1,000. A higher penalty gives
-// fewer false switches, and misses more short phrases.
+// fewer false switches, but misses more short phrases, and can mark a switch many words late.
 pub type SwitchPenalty = search.SwitchPenalty
 
 pub const default_switch_penalty: SwitchPenalty = 14

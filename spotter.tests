@@ -77,6 +77,26 @@ test "a higher penalty passes over a short phrase" {
   expect model.label(text, switch_penalty: 1000).spans.size == 1
 }
 
+test "a very high penalty makes the switches late" {
+  model = train(languages[..3])
+  text = "{languages[0].text(300, 1)} {languages[1].text(200, 1)} {languages[0].text(300, 2)}"
+  [exact, late] = [100, 1000].map(penalty => {
+    model.label(text, penalty).spans.map(span => text[..span.start].count(" "))
+  }) else panic("there are two penalties")
+
+  expect exact == [0, 300, 500]
+  expect late == [0, 300, 514]
+}
+
+test "only whitespace ends a word, so a language can hide behind an emoji or a symbol" {
+  model = Model.train([one("A", "abab ".repeat(200)), one("B", "kiki ".repeat(200))])
+  before = "abab abab abab abab"
+  expect model.pieces("{before} kiki") == [("A", "{before} "), ("B", "kiki")]
+  joined = "{before}{each("😭", "©", ",")}kiki"
+  expect model.label(joined).shares == model.label("{before}kiki").shares
+  expect model.pieces(joined).all(piece => piece.0 != "B")
+}
+
 test "a few words can't switch between close relatives, if the penalty is high" {
   common = languages[0].text(600, 0)
   model = Model.train([one("A", common + " abab".repeat(9)), one("B", common + " kiki".repeat(9))])
