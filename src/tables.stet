@@ -192,7 +192,7 @@ fn Family.fit(self, context: Context, byte: u8) -> F64 {
 
 // The family that fits a run best says what it costs as unknown text. A language that's in several
 // families is scored by the one of them that fits best.
-fn row_of(families: [Family], languages: Int, context: Context, byte: u8) -> Row {
+fn row_of(families: [Family], languages: Size, context: Context, byte: u8) -> Row {
   claim is_padded(result, languages)
 
   var ranked = List.filled_by(families.size, i => (families[i].fit(context, byte), i))
@@ -263,7 +263,7 @@ pub fn build(languages: [Counts]) -> Tables {
 fn add_block(
   edit rows: List<Row>,
   families: [Family],
-  languages: Int,
+  languages: Size,
   bytes: [u8],
   context: Context,
 ) {
