@@ -136,22 +136,27 @@ fn cost_of(chance: F64) -> u8 {
   u8((-chance.log2() * F64(units_per_bit)).round().to_int_clamped(0, unused_cost - 1))
 }
 
-// The languages that have samples in one alphabet. Each family is scored as if it were a model by
-// itself, since a blur of several alphabets would fit any text worse than a wrong language does.
-type Family { members: List<Member> = [], blurred: List<Runs> = [] }
-type Member { language: Size, runs: Runs }
+// Each alphabet is scored as if it were a model by itself, with a blur of its own for unknown text.
+// One blur of several alphabets would fit any text worse than a wrong language does.
+type Scorer { blurs: List<Blur>, languages: List<List<Part>> }
 
-fn families_of(languages: [Counts]) -> List<Family> {
-  var families = Map<Alphabet, Family>()
-  for language, counts in languages {
-    for alphabet, runs in counts.by_alphabet {
-      edit family = families.get_or_insert(alphabet, Family {})
-      family.members.push(Member { language, runs })
-      if not counts.only_strays_into(alphabet, languages) { family.blurred.push(runs) }
-    }
+// One language's samples in one alphabet, and the position of that alphabet's blur.
+type Part { runs: Runs, blur: Size }
+
+fn Scorer.new(languages: [Counts], known_bytes: [u8]) -> Scorer {
+  claim result.languages.size == languages.size
+
+  alphabets = Set.of(languages.flat_map(counts => counts.by_alphabet.keys())).keys()
+  Scorer {
+    blurs: alphabets.map(alphabet => {
+      writers = languages.filter(counts => not counts.only_strays_into(alphabet, languages))
+      Blur.new(writers.filter_map(counts => copy counts.by_alphabet.get(alphabet)), known_bytes)
+    }),
+    languages: languages.map(counts => counts.by_alphabet.map((alphabet, runs) => Part {
+      runs,
+      blur: alphabets.find(alphabet) else panic("every alphabet was listed"),
+    })),
   }
-
-  families.values()
 }
 
 // A Russian sample that just says "ok" shouldn't weigh as much in the Latin blur as English does.
@@ -167,56 +172,70 @@ fn Counts.size_in(self, alphabet: Alphabet) -> F64 {
   if @by_alphabet.get(alphabet) is some(runs) { runs.anywhere.total } else { 0.0 }
 }
 
-// Unknown text is modeled as a blur of a family's languages: partly their letters in any order, and
-// partly their pairs. So a language only wins on text that has its own spelling, and not just a
-// family likeness. One language alone has no relatives, and its pairs would count against it.
-fn Family.unknown_chance(self, context: Context, byte: u8) -> F64 {
-  count = F64(@blurred.size)
-  @blur(context, byte, pair_weight: 0.5 * (count - 1.0) / count) * unknown_advantage
-}
+// The mean of some languages' chances for each known byte: anywhere, and after each other one.
+type Blur { languages: F64, alone: [F64; 256], paired: Map<u8, [F64; 256]> }
 
-fn Family.blur(self, context: Context, byte: u8, pair_weight: F64) -> F64 {
-  count = F64(@blurred.size)
-  alone = @blurred.sum(runs => runs.anywhere.frequency(byte)) / count
-  paired = @blurred.sum(runs => runs.chance_in_pair(context, byte)) / count
-  with_floor(alone * (1.0 - pair_weight) + paired * pair_weight, unknown_floor)
-}
-
-// How likely the whole run is in this family's alphabet. It takes pairs to tell some alphabets
-// apart, such as Hindi's and Tamil's, which have the same bytes in another order.
-fn Family.fit(self, context: Context, byte: u8) -> F64 {
-  first = context >> 8
-  @blur(0, u8(first), pair_weight: 0.0) * @blur(first, u8.wrap(context), pair_weight: 0.5)
-    * @blur(context, byte, pair_weight: 0.5)
-}
-
-// The family that fits a run best says what it costs as unknown text. A language that's in several
-// families is scored by the one of them that fits best.
-fn row_of(families: [Family], languages: Size, context: Context, byte: u8) -> Row {
-  claim is_padded(result, languages)
-
-  var ranked = List.filled_by(families.size, i => (families[i].fit(context, byte), i))
-  ranked.sort_by(((fit, _)) => -fit)
-  best = ranked[0].1
-  unknown = families[best].unknown_chance(context, byte)
-  var chances = [0.0; max_languages]
-  for (_, i) in reverse ranked {
-    scale = unknown / families[i].unknown_chance(context, byte)
-    for member in families[i].members {
-      chance = member.runs.chance(context, byte)
-
-      // Three bytes can seem to be of the wrong alphabet, so the other families' languages are
-      // scaled to stand against unknown text as they do in their own family. There's a limit: they
-      // pay in full for beginning a foreign letter, and gain nothing by the rest of it. Without
-      // that, they could claim an alphabet that their samples only quote.
-      limit = if begins_letter(byte) { chance } else { unknown }
-      chances[member.language] = if i == best { chance } else { min(chance * scale, limit) }
+fn Blur.new(languages: [Runs], known_bytes: [u8]) -> Blur {
+  count = F64(languages.size)
+  var alone = [0.0; 256], paired = Map<u8, [F64; 256]>()
+  for before in known_bytes {
+    alone[before] = languages.sum(runs => runs.anywhere.frequency(before)) / count
+    edit after = paired.get_or_insert(before, [0.0; 256])
+    for byte in known_bytes {
+      after[byte] = languages.sum(runs => runs.chance_in_pair(before, byte)) / count
     }
   }
 
+  Blur { languages: count, alone, paired }
+}
+
+fn Blur.chance(self, before: u8, byte: u8, pair_weight: F64) -> F64 {
+  after = @paired.get(before) else panic("only known bytes have rows")
+  with_floor(@alone[byte] * (1.0 - pair_weight) + after[byte] * pair_weight, unknown_floor)
+}
+
+// Unknown text is modeled as a blur of an alphabet's languages: partly their letters in any order,
+// and partly their pairs. So a language only wins on text that has its own spelling, and not just a
+// family likeness. One language alone has no family, and its pairs would count against it.
+fn Blur.unknown_chance(self, context: Context, byte: u8) -> F64 {
+  pair_weight = 0.5 * (@languages - 1.0) / @languages
+  @chance(u8.wrap(context), byte, pair_weight) * unknown_advantage
+}
+
+// How likely the whole run is in this alphabet. It takes pairs to tell some alphabets apart, such
+// as Hindi's and Tamil's, which have the same bytes in another order.
+fn Blur.fit(self, context: Context, byte: u8) -> F64 {
+  (first, second) = (u8(context >> 8), u8.wrap(context))
+  with_floor(@alone[first], unknown_floor) * @chance(first, second, pair_weight: 0.5)
+    * @chance(second, byte, pair_weight: 0.5)
+}
+
+// The alphabet that fits a run best says what it costs as unknown text. A language that has several
+// is scored by the one of them that fits best.
+fn Scorer.row(self, context: Context, byte: u8) -> Row {
+  claim is_padded(result, @languages.size)
+
+  fits = @blurs.map(blur => blur.fit(context, byte))
+  best = fits.find_max_by(fit => fit) else panic("a model has an alphabet")
+  unknown = @blurs[best].unknown_chance(context, byte)
   var row = [unused_cost; lanes]
   row[unknown_lane] = cost_of(unknown)
-  for language in 0..languages { row[language + 1] = cost_of(chances[language]) }
+  for i, parts in @languages {
+    part = parts.max_by(each => fits[each.blur]) else panic("a language has an alphabet")
+    var chance = part.runs.chance(context, byte)
+
+    // Three bytes can seem to be of the wrong alphabet, so a language of another is scaled to stand
+    // against unknown text as it does in its own. There's a limit: it pays in full for beginning a
+    // foreign letter, and gains nothing by the rest of one. Without that, it could claim an
+    // alphabet that its samples only quote.
+    if part.blur != best {
+      scale = unknown / @blurs[part.blur].unknown_chance(context, byte)
+      chance = min(chance * scale, if begins_letter(byte) { chance } else { unknown })
+    }
+
+    row[i + 1] = cost_of(chance)
+  }
+
   row
 }
 
@@ -226,7 +245,6 @@ pub fn build(languages: [Counts]) -> Tables {
   require 1 <= languages.size <= max_languages
   claim result.languages == languages.size
 
-  families = families_of(languages)
   all_runs = languages.flat_map(counts => counts.by_alphabet.values())
 
   // No word has the byte 0, so it stands for every byte that the samples lack.
@@ -240,12 +258,14 @@ pub fn build(languages: [Counts]) -> Tables {
     }
   }
 
+  scorer = Scorer.new(languages, known_bytes)
+
   // A context that no sample has is scored by its second byte alone.
   var blocks = Box.of([u32(0); 0x1_0000]), rows = List<Row>()
   for i, second in known_bytes {
     invariant rows.size == known_bytes.size * i
 
-    add_block(edit rows, families, languages.size, known_bytes, advance(0, second))
+    add_block(edit rows, scorer, known_bytes, advance(0, second))
   }
 
   for context in 0..0x1_0000 {
@@ -254,37 +274,26 @@ pub fn build(languages: [Counts]) -> Tables {
 
   for context in Set.of(all_runs.flat_map(runs => runs.after_two.keys())) {
     blocks[context] = u32(rows.size)
-    add_block(edit rows, families, languages.size, known_bytes, context)
+    add_block(edit rows, scorer, known_bytes, context)
   }
 
   Tables { blocks, places, rows, languages: languages.size }
 }
 
-fn add_block(
-  edit rows: List<Row>,
-  families: [Family],
-  languages: Size,
-  bytes: [u8],
-  context: Context,
-) {
-  proved require every row in rows { is_padded(row, languages) }
-  claim every row in rows { is_padded(row, languages) }
-  claim rows.size == old rows.size + bytes.size
+fn add_block(edit rows: List<Row>, scorer: Scorer, known_bytes: [u8], context: Context) {
+  proved require every row in rows { is_padded(row, scorer.languages.size) }
+  claim every row in rows { is_padded(row, scorer.languages.size) }
+  claim rows.size == old rows.size + known_bytes.size
 
-  for byte in bytes { rows.push(row_of(families, languages, context, byte)) }
+  for byte in known_bytes { rows.push(scorer.row(context, byte)) }
 }
 
 fn Runs.chance(self, context: Context, byte: u8) -> F64 {
-  estimate = @chance_in_pair(context, byte)
+  estimate = @chance_in_pair(u8.wrap(context), byte)
   if @after_two.get(context) is some(seen) { seen.chance(byte, estimate) } else { estimate }
 }
 
-// Looks only at the second byte of the context.
-fn Runs.chance_in_pair(self, context: Context, byte: u8) -> F64 {
+fn Runs.chance_in_pair(self, before: u8, byte: u8) -> F64 {
   estimate = with_floor(@anywhere.frequency(byte), language_floor)
-  if @after_one.get(u8.wrap(context)) is some(seen) {
-    seen.chance(byte, estimate)
-  } else {
-    estimate
-  }
+  if @after_one.get(before) is some(seen) { seen.chance(byte, estimate) } else { estimate }
 }
