@@ -1,7 +1,8 @@
 # Notes
 
 ## Open questions
-None.
+- Should other letters that are typed as units be skipped, as `º`, `ª` and `µ` are? `5ℓ`, `10Ω` and
+  `39ᵒ` can each make an unknown span. They count for now, since they're styled or Greek letters.
 
 ## Rules that must always hold
 1. Every byte of my message is in exactly one span, and the spans come in order.
@@ -53,8 +54,9 @@ None.
   rounded by largest remainder, and a share that rounds to 0 is still listed.
 - A conversation can count 2^56 bytes in all, which is over twenty years at full speed. It panics if
   it's given more.
-- Samples that name the same language are learned together. Training is refused if there are no
-  samples, more than eleven languages, a language with no letters, or one named "unknown".
+- Samples that name the same language are learned together, each alphabet by itself. Training is
+  refused if there are no samples, more than eleven languages, a language with no letters, or one
+  named "unknown".
 - A sample's alphabet is the one that has the most of its letters, by their bytes. Chinese characters
   and Japanese kana count as one alphabet.
 - A language's samples in a second alphabet are strays if another language has over ten times as
