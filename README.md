@@ -95,8 +95,9 @@ Styled letters, such as `𝐛𝐨𝐥𝐝`, `ｗｉｄｅ`, `ⓡⓘⓝⓖⓔⓓ`
 aren't read as plain ones, so they're unknown unless a sample has them. The five that are also emoji
 (Ⓜ 🅰 🅱 🅾 🅿) don't count.
 
-`º`, `ª` and the micro sign `µ` are skipped as `°` is, in samples too, but the Greek letter mu
-counts. So does a real letter in a drawn face, such as `¯\_(ツ)_/¯`, which can make an unknown span.
+`º`, `ª` and the micro sign `µ` are skipped as `°` is, in samples too. The Greek letter mu counts,
+and so do `ℓ`, `Ω` and `ᵒ`, so `5ℓ`, `10Ω` and `39ᵒ` can each make an unknown span. So can a real
+letter in a drawn face, such as `¯\_(ツ)_/¯`.
 
 ## Routing
 Call `route` at any moment, with the counselors who are free, in your order of preference. It counts
@@ -158,9 +159,6 @@ smaller sets. With all eleven and a roster of 10,000, that takes under 15 ms.
 **Proved of routing,** for any conversation and any roster:
 - The letters that count are those of the finished messages, and those of the open message that
   already have their label. Words that are still waiting for one don't count.
-
-`º`, `ª` and the micro sign `µ` are skipped as `°` is, in samples too, but the Greek letter mu
-counts. So does a real letter in a drawn face, such as `¯\_(ツ)_/¯`, which can make an unknown span.
 - Each counted letter is read by a member of the team, reported as missed, or reported as unknown,
   and only one of these.
 - A language is needed if it's the largest, or has more letters than `overlook`. The needed and the
@@ -204,7 +202,8 @@ check how it sorts every character in Unicode.
 - Routing counts all but the last 15 words of the open message, under the labels that they end with.
 - Ties between teams or languages, and the order of the members who join, agree with a plain router
   that tries every group. A refusal names the right fault.
-- A roster of 10,000 is answered within a second, which test/large_roster.stet checks.
+- A roster of 10,000 is answered within a second, even if all eleven languages are needed, which
+  test/large_roster.stet checks.
 - Memory stays constant: test/memory.stet fails if it grows by 1 MB over 200,000 calls of `route`
   and 320 MB of messages, long, short and hostile. The compiler also checks that scoring words and
   searching allocate nothing.
