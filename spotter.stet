@@ -13,7 +13,9 @@ import ./src/routing { Counted, is_answer, is_valid }
 import ./src/search
 import ./src/shares { Tally, adds_up, are_fair, are_shares_of }
 import ./src/spans { are_labeled, covers, divide_letters, is_label, runs_of }
-import ./src/tables { Counts, Tables }
+import ./src/tables { Tables }
+import ./src/training/counts { Counts }
+import ./src/training/layout
 
 pub type Label = spans.Label
 pub type Span = spans.Span
@@ -76,7 +78,7 @@ pub fn Model.train(samples: [Sample]) -> Model fails TrainingError {
   }
 
   languages = counts.keys()
-  Model { languages, names: Frozen.of(languages), tables: Frozen.of(tables.build(counts.values())) }
+  Model { languages, names: Frozen.of(languages), tables: Frozen.of(layout.build(counts.values())) }
 }
 
 // The name of a label that came from this model: its language's, or "unknown".

@@ -1,5 +1,10 @@
+import ./training/counts { Counts }
+import ./training/layout { build }
+import ./training/scorer { cost_of }
+import ./training/smoothing { chance_in_run }
+
 fn learned(sample: Str) -> Counts {
-  var counts = Counts {}
+  var counts = Counts.new()
   counts.learn(sample)
   counts
 }
@@ -63,7 +68,7 @@ test "every run costs what the counts say, whether or not it has a row of its ow
     for second in bytes {
       context = advance(u16(first), second)
       for byte in bytes {
-        expect tables.costs(context, byte)[1] == cost_of(runs.chance(context, byte))
+        expect tables.costs(context, byte)[1] == cost_of(chance_in_run(runs, context, byte))
       }
     }
   }

@@ -1,4 +1,5 @@
-import ./tables { Counts, build }
+import ./training/counts { Counts }
+import ./training/layout { build }
 
 fn small_tables() -> Tables {
   var counts = Counts.new()

@@ -3,7 +3,9 @@
 // plain_costs.tests checks those.
 import unicode
 import ../spotter { Label, Model, Span }
-import ../src/tables { Counts, Tables }
+import ../src/tables { Tables }
+import ../src/training/counts { Counts }
+import ../src/training/layout
 import ./helpers { damaged_text, is_enclosed_letter, samples }
 
 // `scored` is the word's folded bytes, after the two that come before them.
@@ -178,7 +180,7 @@ test "the labeler agrees with a plain one" (
   }
 
   model = Model.train(taught)
-  scores = tables.build(taught.map(sample => {
+  scores = layout.build(taught.map(sample => {
     var counts = Counts.new()
     counts.learn(sample.text)
     counts

@@ -2,7 +2,9 @@
 // code or constant with them.
 import random
 import unicode
-import ../src/tables { Counts, Tables }
+import ../src/tables { Tables }
+import ../src/training/counts { Counts }
+import ../src/training/layout
 import ./helpers { alphabets, languages, written_in }
 
 // Every run of three bytes in a sample of lower-case words, for both ways to type an accent.
@@ -48,7 +50,7 @@ fn is_cost_of(cost: u8, likelihood: F64) -> Bool {
 }
 
 fn tables_of(texts: [Text]) -> Tables {
-  tables.build(texts.map(text => {
+  layout.build(texts.map(text => {
     var counts = Counts.new()
     counts.learn(text)
     counts
