@@ -3,11 +3,12 @@ import ../tables { Context, Row, Tables, advance, is_padded, max_languages }
 import ./counts { Counts }
 import ./scorer { Scorer }
 
-pub fn build(languages: [Counts]) -> Tables {
-  require 1 <= languages.size <= max_languages
-  claim result.languages == languages.size
+// `learned` has each language's counts.
+pub fn build(learned: [Counts]) -> Tables {
+  require 1 <= learned.size <= max_languages
+  claim result.languages == learned.size
 
-  all_runs = languages.flat_map(counts => counts.by_alphabet.values())
+  all_runs = learned.flat_map(counts => counts.by_alphabet.values())
 
   // No word has the byte 0, so it stands for every byte that the samples lack.
   var known_bytes: List<u8> = [0], places = [u8(0); 256]
@@ -20,7 +21,7 @@ pub fn build(languages: [Counts]) -> Tables {
     }
   }
 
-  scorer = Scorer.new(languages, known_bytes)
+  scorer = Scorer.new(learned, known_bytes)
 
   // A context that no sample has is scored by its second byte alone.
   var blocks = Box.of([u32(0); 0x1_0000]), rows = List<Row>()
@@ -39,12 +40,12 @@ pub fn build(languages: [Counts]) -> Tables {
     add_block(edit rows, scorer, known_bytes, context)
   }
 
-  Tables.new(blocks, places, rows, languages.size)
+  Tables.new(blocks, places, rows, learned.size)
 }
 
 fn add_block(edit rows: List<Row>, scorer: Scorer, known_bytes: [u8], context: Context) {
-  proved require every row in rows { is_padded(row, scorer.languages.size) }
-  claim every row in rows { is_padded(row, scorer.languages.size) }
+  proved require every row in rows { is_padded(row, scorer.language_count()) }
+  claim every row in rows { is_padded(row, scorer.language_count()) }
   claim rows.size == old rows.size + known_bytes.size
 
   for byte in known_bytes { rows.push(scorer.row(context, byte)) }
