@@ -56,12 +56,12 @@ TrainingError is Shown {
 
 // The score tables. Copies of a Model, and its conversations, all share one set.
 pub type Model {
-  pub readonly languages: List<Text>,  // In the order that the samples first name them.
-  names: Frozen<List<Text>>,           // The same, which a conversation can keep with no copying.
+  // In the order that the samples first name them. It's a copy of the tables' list for callers,
+  // who couldn't use `==` or `+` on a Frozen one.
+  pub readonly languages: List<Text>,
   tables: Frozen<Tables>,
 }
-  claim @languages.size == @tables.languages and @names.value == @languages
-  claim @languages.all_distinct(name => name)
+  claim @languages == @tables.languages and @languages.all_distinct(name => name)
 
 pub fn Model.train(samples: [Sample]) -> Model fails TrainingError {
   var counts = Map<Text, Counts>()
@@ -77,8 +77,7 @@ pub fn Model.train(samples: [Sample]) -> Model fails TrainingError {
     if learned.is_empty() { fail :no_letters(language) }
   }
 
-  languages = counts.keys()
-  Model { languages, names: Frozen.of(languages), tables: Frozen.of(layout.build(counts.values())) }
+  Model { languages: counts.keys(), tables: Frozen.of(layout.build(counts)) }
 }
 
 // The name of a label that came from this model: its language's, or "unknown".
@@ -91,7 +90,6 @@ pub fn Model.name(self, label: Label) -> Str {
 
 // One person's messages, one after another. Its size is fixed.
 pub type Conversation {
-  names: Frozen<List<Text>>,
   tables: Frozen<Tables>,
   switch_penalty: SwitchPenalty,
   message: Message,
@@ -102,8 +100,7 @@ pub type Conversation {
   claim @finished.letters() + @message.text().size <= @size <= max_size
   claim @message.is_sound(@tables.value)
   claim @message.settings.penalty == @switch_penalty and @model.tables.value == @tables.value
-  claim @names.value == @model.languages
-  claim every span in @finished.counted { is_label(span.label, @tables.languages) }
+  claim every span in @finished.counted { is_label(span.label, @tables.language_count()) }
 
 // What's known of a message once it has ended. `spans` has those that no `push` returned, and
 // `shares` is of the whole message, with the largest first.
@@ -144,7 +141,6 @@ pub fn Conversation.new(
   claim never panics
 
   Conversation {
-    names: model.names,
     tables: model.tables,
     switch_penalty,
     message: Message.new(model.tables.value, switch_penalty),
@@ -231,7 +227,7 @@ pub fn Conversation.route(
   claim never panics
   claim terminates
 
-  routing.route(@counted(), @names.value, roster, overlook, present)
+  routing.route(@counted(), @tables.languages, roster, overlook, present)
 }
 
 // The letters of the finished messages, and of the open one's words whose labels are final.
@@ -242,7 +238,7 @@ fn Conversation.counted(self) -> Counted {
 
   var tally = @finished
   tally.add_all(@message.decided())
-  routing.count(tally, @names.value)
+  routing.count(tally, @tables.languages)
 }
 
 // Labels a whole message, and returns all of its spans.

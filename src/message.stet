@@ -42,7 +42,7 @@ pub fn Message.new(tables: Tables, penalty: SwitchPenalty) -> Message {
 
   Message {
     reader: Reader.new(),
-    search: Search.new(penalty, proof_only(tables.languages)),
+    search: Search.new(penalty, proof_only(tables.language_count())),
     words: 0,
     given: proof_only([]),
     waiting: [Waiting { start: 0, letters: 0 }; window],
@@ -92,7 +92,7 @@ pub simd fn Message.finish(edit self, tables: Tables) -> List<Span> {
   claim covers(result, (old self).covered(), (old self).text().size)
   claim covers((old self).ended() + result, 0, (old self).text().size)
   claim divide_letters((old self).ended() + result, span_starts((old self).text()))
-  claim are_labeled((old self).ended() + result, tables.languages)
+  claim are_labeled((old self).ended() + result, tables.language_count())
   claim (old self).text() == []
     or runs_of((old self).ended() + result) == @settings.outline(significant((old self).text()))
   claim @tally.counted == (old self).ended() + result
@@ -156,7 +156,10 @@ pub fn Message.decided(self) -> Tally {
   proved require @is_sound(@settings.tables) and @text().size <= max_size
   claim result.counted == @decided_spans()
   claim result.letters() == letters_in(@given[..max(@words - delay, 0)]) <= @text().size
-  claim every span in result.counted { spans.is_label(span.label, @settings.tables.languages) }
+  claim every span in result.counted {
+    spans.is_label(span.label, @settings.tables.language_count())
+  }
+
   claim never panics
 
   proof reading.starts_rise(@text())

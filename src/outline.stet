@@ -41,14 +41,14 @@ pub spec fn Settings.searched(self, all: [Scored]) -> Search {
 
   require @can_search(all)
   decreases all.size
-  claim result.languages == @tables.languages
+  claim result.languages == @tables.language_count()
 
-  last = all.last() else return Search.new(@penalty, proof_only(@tables.languages))
+  last = all.last() else return Search.new(@penalty, proof_only(@tables.language_count()))
   var search = @searched(all[..all.size - 1])
   search.step(last.costs)
   search
 }
 
 pub spec fn Settings.can_search(self, all: [Scored]) -> Bool {
-  every word in all { are_word_costs(word.costs, @tables.languages) }
+  every word in all { are_word_costs(word.costs, @tables.language_count()) }
 }

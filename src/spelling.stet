@@ -29,7 +29,7 @@ pub spec fn spelled(tables: Tables, chars: [Char]) -> Spelling {
 
   decreases chars.size
   claim result.bytes.size >= 2
-  claim every word in result.words { are_word_costs(word.costs, tables.languages) }
+  claim every word in result.words { are_word_costs(word.costs, tables.language_count()) }
 
   c = chars.last() else return Spelling { words: [] }
   spelled(tables, chars[..chars.size - 1]).then(tables, c)
@@ -60,7 +60,7 @@ pub spec fn costs_of(tables: Tables, bytes: [u8]) -> Costs {
   opaque
 
   claim every k in 0..lanes { result[k] == cost(tables, bytes, k) }
-  claim are_word_costs(result, tables.languages)
+  claim are_word_costs(result, tables.language_count())
 
   var costs = [u16(0); lanes]
   for k in 0..lanes {
@@ -80,7 +80,7 @@ pub spec fn cost(tables: Tables, bytes: [u8], lane: Int) -> Int {
   decreases bytes.size
 
   spec most = 255 * min(max(bytes.size - 2, 0), 128)
-  claim 0 <= result <= most and (lane <= tables.languages or result == most)
+  claim 0 <= result <= most and (lane <= tables.language_count() or result == most)
 
   if bytes.size <= 2 { return 0 }
   before = bytes[..bytes.size - 1]

@@ -34,17 +34,20 @@ pub type Tables {
   blocks: Box<[u32; 0x1_0000]>,
   places: [u8; 256],
   rows: List<Row>,
-  pub readonly languages: Int,  // How many there are, which is also the last lane in use.
+  pub readonly languages: List<Text>,  // Their names, in the order of their lanes.
 }
-  claim 1 <= @languages <= max_languages
+  claim 1 <= @languages.size <= max_languages
   claim every context in 0..0x1_0000 {
     every byte in 0..256 { @blocks[context] + @places[byte] < @rows.size }
   }
-  claim every row in @rows { is_padded(row, @languages) }
+  claim every row in @rows { is_padded(row, @languages.size) }
+
+// This is also the last lane in use.
+pub spec fn Tables.language_count(self) -> Int { @languages.size }
 
 // The lanes that have no language cost as much as any can.
-pub spec fn is_padded(row: Row, languages: Int) -> Bool {
-  every lane in 0..lanes { lane <= languages or row[lane] == unused_cost }
+pub spec fn is_padded(row: Row, language_count: Int) -> Bool {
+  every lane in 0..lanes { lane <= language_count or row[lane] == unused_cost }
 }
 
 // A run's row is at the start of its context's block, plus its last byte's place.
@@ -52,20 +55,20 @@ pub fn Tables.new(
   take blocks: Box<[u32; 0x1_0000]>,
   places: [u8; 256],
   take rows: List<Row>,
-  languages: Int,
+  take languages: List<Text>,
 ) -> Tables {
-  proved require 1 <= languages <= max_languages
+  proved require 1 <= languages.size <= max_languages
   proved require every context in 0..0x1_0000 {
     every byte in 0..256 { blocks[context] + places[byte] < rows.size }
   }
 
-  proved require every row in rows { is_padded(row, languages) }
+  proved require every row in rows { is_padded(row, languages.size) }
 
   Tables { blocks, places, rows, languages }
 }
 
 pub inline fn Tables.costs(self, context: Context, byte: u8) -> read Row {
-  claim is_padded(result, @languages)
+  claim is_padded(result, @language_count())
   claim never panics
 
   @rows[Int(@blocks[context]) + @places[byte]]

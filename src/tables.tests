@@ -9,7 +9,9 @@ fn learned(sample: Str) -> Counts {
   counts
 }
 
-fn tables_of(samples: [Str]) -> Tables { build(samples.map(sample => learned(sample))) }
+fn tables_of(samples: [Str]) -> Tables {
+  build(Map.of_pairs(List.filled_by(samples.size, i => ("{i}", learned(samples[i])))))
+}
 
 fn Tables.run(self, run: [u8]) -> Row { @costs(u16(run[0]) * 256 + u16(run[1]), run[2]) }
 
@@ -61,7 +63,7 @@ test "case, digits, punctuation and the way that an accent is typed teach nothin
 
 test "every run costs what the counts say, whether or not it has a row of its own" {
   counts = learned("sawubona ṱhoho šala")
-  tables = build([counts])
+  tables = build(Map.of_pairs([("A", counts)]))
   [runs] = counts.by_alphabet.values() else panic("the sample is in one alphabet")
   bytes = "a ohzšж".bytes
   for first in bytes {

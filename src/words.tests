@@ -4,7 +4,7 @@ import ./training/layout { build }
 fn small_tables() -> Tables {
   var counts = Counts.new()
   counts.learn("ab ba ṱa šab")
-  build([counts])
+  build(Map.of_pairs([("A", counts)]))
 }
 
 fn read_words(tables: Tables, message: [u8], chunk_size: Int = 1000) -> List<Word> {

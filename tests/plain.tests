@@ -180,10 +180,10 @@ test "the labeler agrees with a plain one" (
   }
 
   model = Model.train(taught)
-  scores = layout.build(taught.map(sample => {
+  scores = layout.build(Map.of(taught, sample => {
     var counts = Counts.new()
     counts.learn(sample.text)
-    counts
+    (sample.language, counts)
   }))
 
   for i in 0..12 {

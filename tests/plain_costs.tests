@@ -50,11 +50,11 @@ fn is_cost_of(cost: u8, likelihood: F64) -> Bool {
 }
 
 fn tables_of(texts: [Text]) -> Tables {
-  layout.build(texts.map(text => {
+  layout.build(Map.of_pairs(List.filled_by(texts.size, i => {
     var counts = Counts.new()
-    counts.learn(text)
-    counts
-  }))
+    counts.learn(texts[i])
+    ("{i}", counts)
+  })))
 }
 
 // Two times in three, a byte is the sample's own.

@@ -3,11 +3,12 @@ import ../tables { Context, Row, Tables, advance, is_padded, max_languages }
 import ./counts { Counts }
 import ./scorer { Scorer }
 
-// `learned` has each language's counts.
-pub fn build(learned: [Counts]) -> Tables {
-  require 1 <= learned.size <= max_languages
-  claim result.languages == learned.size
+// `by_language` has each language's counts under its name, in the order of their lanes.
+pub fn build(by_language: Map<Text, Counts>) -> Tables {
+  require 1 <= by_language.size <= max_languages
+  claim result.languages == by_language.keys()
 
+  learned = by_language.values()
   all_runs = learned.flat_map(counts => counts.by_alphabet.values())
 
   // No word has the byte 0, so it stands for every byte that the samples lack.
@@ -40,7 +41,7 @@ pub fn build(learned: [Counts]) -> Tables {
     add_block(edit rows, scorer, known_bytes, context)
   }
 
-  Tables.new(blocks, places, rows, learned.size)
+  Tables.new(blocks, places, rows, by_language.keys())
 }
 
 fn add_block(edit rows: List<Row>, scorer: Scorer, known_bytes: [u8], context: Context) {
