@@ -5,7 +5,7 @@
 
 pub module
 
-import ./src/decoder { max_size }
+import ./src/limits { max_size }
 import ./src/message { Message }
 import ./src/outline { Settings }
 import ./src/reading { significant, span_starts }
@@ -31,7 +31,7 @@ pub type RoutingError = routing.RoutingError
 pub type SwitchPenalty = search.SwitchPenalty
 
 pub const default_switch_penalty: SwitchPenalty = 14
-pub const max_languages = tables.max_languages
+pub const max_languages = limits.max_languages
 
 // A word's label is decided once this many more words have arrived, or the message ends.
 pub const delay = search.delay

@@ -1,9 +1,7 @@
 // Turns bytes into characters, one byte at a time, and keeps track of where each begins.
 import ./characters { Kind, kind }
+import ./limits { max_size }
 import ./reading { last_character, next_start }
-
-// The most bytes in a conversation. A hundred times this fits in an Int, as a percentage needs.
-pub const max_size = 1 << 56
 
 // `start` is moved back over any prefix signs, since a reader sees them as part of what follows.
 pub data Character { value: Char, kind: Kind, start: Int }

@@ -1,7 +1,7 @@
 // The state of one message: its words go from the reader, through the search, into spans.
 part proofs/message
 
-import ./decoder { max_size }
+import ./limits { max_size }
 import ./outline { Settings }
 import ./reading { significant, span_starts }
 import ./search { Age, Search, SwitchPenalty, delay }

@@ -1,10 +1,9 @@
 // Decides which languages a conversation needs, and which counselors should take it.
 part proofs/routing
 
-import ./decoder { max_size }
+import ./limits { max_languages, max_size }
 import ./shares { Share, Tally, are_fair, are_shares_of, letters_under }
 import ./spans { Span, is_label, letters_in }
-import ./tables { max_languages }
 import ./team { LanguageSet, has, letters_of, set_where }
 
 // `languages` has the names of those that they read, spelled as in the model's samples.

@@ -5,7 +5,8 @@
 // which is copied when another labeling branches off it, so that nothing has to be traced back.
 part proofs/search
 
-import ./tables { Lane, lanes, max_languages, units_per_bit, unknown_lane }
+import ./limits { max_languages }
+import ./tables { Lane, lanes, units_per_bit, unknown_lane }
 import ./words { Costs, are_word_costs }
 
 // A word's label is decided once this many more words have been read.

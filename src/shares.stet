@@ -1,9 +1,8 @@
 // Counts the letters under each label, and turns them into shares.
 part proofs/shares
 
-import ./decoder { max_size }
+import ./limits { max_languages, max_size }
 import ./spans { Label, Span, is_label, letters_in }
-import ./tables { max_languages }
 
 // How much of a text has this label. A tiny share may round to 0 percent.
 pub data Share { label: Label, letters: Int, percent: Int }

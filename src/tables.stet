@@ -4,8 +4,7 @@
 // cost in each language, which is how surprising its last byte is after the first two. The costs
 // for all labels lie side by side in one row, so that one vector addition scores them all. The rows
 // already allow for the samples' alphabets, so labeling knows nothing of those.
-
-pub const max_languages = 11
+import ./limits { max_languages }
 
 // A row has a lane for each label. Lane 0 is for unknown text, and language i has lane i + 1.
 pub const lanes = 16

@@ -4,8 +4,7 @@
 // sets, so this works out the best team for every set, each from those for smaller sets.
 part proofs/team
 
-import ./decoder { max_size }
-import ./tables { max_languages }
+import ./limits { max_languages, max_size }
 
 // Bit i stands for the language at position i in some list. A counselor is just a set here.
 pub type LanguageSet = Int where 0 <= it < 1 << max_languages

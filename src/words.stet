@@ -1,7 +1,8 @@
 // Turns the bytes of a message, in chunks that may be cut anywhere, into scored words.
 import unicode
 import ./characters
-import ./decoder { Decoder, max_size }
+import ./decoder { Decoder }
+import ./limits { max_size }
 import ./reading { open_gap, significant, span_starts }
 import ./spelling { Scored, Spelling, context_after, cost, costs_of, spelled, words_of }
 import ./tables { Context, Row, Tables, advance, lanes, word_start }

@@ -1,5 +1,6 @@
 // Builds the score tables: decides which runs get a row of their own, and where each row lies.
-import ../tables { Context, Row, Tables, advance, is_padded, max_languages }
+import ../limits { max_languages }
+import ../tables { Context, Row, Tables, advance, is_padded }
 import ./counts { Counts }
 import ./scorer { Scorer }
 
