@@ -12,7 +12,7 @@ import ./src/reading { significant, span_starts }
 import ./src/routing { Counted, is_answer, is_valid }
 import ./src/search
 import ./src/shares { Tally, adds_up, are_fair, are_shares_of }
-import ./src/spans { are_labeled, covers, divide_letters, is_label, runs_of }
+import ./src/spans { are_labeled, covers, is_label, meet_at_starts, runs_of }
 import ./src/tables { Tables }
 import ./src/training/counts { Counts }
 import ./src/training/layout
@@ -126,7 +126,7 @@ pub spec fn are_spans_of(all: [Span], text: [u8], made_with: (Model, SwitchPenal
   (model, penalty) = made_with
   settings = Settings { tables: model.tables.value, penalty }
   covers(all, 0, text.size)
-    and divide_letters(all, span_starts(text))
+    and meet_at_starts(all, span_starts(text))
     and are_labeled(all, model.languages.size)
     and (text == [] or runs_of(all) == settings.outline(significant(text)))
 }

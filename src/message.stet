@@ -6,7 +6,7 @@ import ./outline { Settings }
 import ./reading { significant, span_starts }
 import ./search { Age, Search, SwitchPenalty, delay }
 import ./shares { Tally }
-import ./spans { Label, OpenSpan, Span, are_labeled, covers, divide_letters, runs_of }
+import ./spans { Label, OpenSpan, Span, are_labeled, covers, meet_at_starts, runs_of }
 import ./spelling { Scored }
 import ./tables { Lane, Tables, unknown_lane }
 import ./words { Reader, Word, are_word_costs, unplaced }
@@ -32,7 +32,7 @@ pub spec fn Message.is_sound(self, tables: Tables) -> Bool {
   @reader.is_sound(tables)
     and @settings.tables == tables
     and @scored() == @reader.spelling(tables).words
-    and @reader.letters_given() == letters_in(@given)
+    and @reader.letters_given() == letters_in_words(@given)
     and @has_decided(max(@words - delay, 0), @starts())
 }
 
@@ -91,7 +91,7 @@ pub simd fn Message.finish(edit self, tables: Tables) -> List<Span> {
   proved require @is_sound(tables) and @text().size <= max_size
   claim covers(result, (old self).covered(), (old self).text().size)
   claim covers((old self).ended() + result, 0, (old self).text().size)
-  claim divide_letters((old self).ended() + result, span_starts((old self).text()))
+  claim meet_at_starts((old self).ended() + result, span_starts((old self).text()))
   claim are_labeled((old self).ended() + result, tables.language_count())
   claim (old self).text() == []
     or runs_of((old self).ended() + result) == @settings.outline(significant((old self).text()))
@@ -126,7 +126,7 @@ inline fn Message.end_last_span(
   proved require @open.letters_so_far() == @starts().size
   proved require @tally.counted == @ended() == returned + ended
   claim @tally.counted == returned + ended
-  claim covers(@tally.counted, 0, @text().size) and divide_letters(@tally.counted, @starts())
+  claim covers(@tally.counted, 0, @text().size) and meet_at_starts(@tally.counted, @starts())
   claim are_labeled(@tally.counted, @search.languages)
   claim @text() == [] or runs_of(@tally.counted) == @open.runs()
   claim @labels().is_prefix_of(@tally.counted.map(span => span.label))
@@ -155,7 +155,7 @@ pub spec fn Message.decided_spans(self) -> [Span] {
 pub fn Message.decided(self) -> Tally {
   proved require @is_sound(@settings.tables) and @text().size <= max_size
   claim result.counted == @decided_spans()
-  claim result.letters() == letters_in(@given[..max(@words - delay, 0)]) <= @text().size
+  claim result.letters() == letters_in_words(@given[..max(@words - delay, 0)]) <= @text().size
   claim every span in result.counted {
     spans.is_label(span.label, @settings.tables.language_count())
   }
@@ -163,7 +163,7 @@ pub fn Message.decided(self) -> Tally {
   claim never panics
 
   proof reading.starts_rise(@text())
-  proof spans.starts_before_the_next_letter(@open, @starts(), @text().size)
+  proof spans.starts_before_the_next_span(@open, @starts(), @text().size)
   var tally = @tally
   if @current_label() is not none { tally.add(@open.up_to(@reader.decoder.size)) }
   tally
@@ -172,8 +172,8 @@ pub fn Message.decided(self) -> Tally {
 inline fn Message.add(edit self, word: Word, edit ended: List<Span>) {
   proved require are_word_costs(word.costs, @search.languages)
   proved require @has_decided(max(@words - delay, 0), @starts())
-  proved require word.letters > 0 and @starts().get(letters_in(@given)) == word.start
-  proved require letters_in(@given) + word.letters <= @starts().size <= max_size
+  proved require word.letters > 0 and @starts().get(letters_in_words(@given)) == word.start
+  proved require letters_in_words(@given) + word.letters <= @starts().size <= max_size
   claim @has_decided(max(@words - delay, 0), @starts()) and @given == old @given + [word]
   claim @scored() == (old self).scored() + unplaced(word)
   claim (old self).ended().is_prefix_of(@ended()) and (old self).labels().is_prefix_of(@labels())
@@ -181,7 +181,7 @@ inline fn Message.add(edit self, word: Word, edit ended: List<Span>) {
   claim never panics
   claim terminates
 
-  prove @words <= letters_in(@given)
+  prove @words <= letters_in_words(@given)
   spec before = @scored()
   proof outline.one_more_word(@settings, before, unplaced(word)[0], max(@words - delay, 0))
   @search.step(word.costs)
@@ -203,7 +203,7 @@ inline fn Message.decide(edit self, age: Age, edit ended: List<Span>) {
   claim terminates
 
   proof reading.starts_rise(@text())
-  proof spans.starts_before_the_next_letter(@open, @starts(), @text().size)
+  proof spans.starts_before_the_next_span(@open, @starts(), @text().size)
   proof unfold @settings.runs(@scored(), @words - age)
   prove @scored()[..@words] == @scored()
   word = @waiting[(@words - 1 - age) % window]

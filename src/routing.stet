@@ -3,7 +3,7 @@ part proofs/routing
 
 import ./limits { max_languages, max_size }
 import ./shares { Share, Tally, are_fair, are_shares_of, letters_under }
-import ./spans { Span, is_label, letters_in }
+import ./spans { Span, is_label, letters_in_spans }
 import ./team { LanguageSet, has, letters_of, set_where }
 
 // `languages` has the names of those that they read, spelled as in the model's samples.
@@ -52,7 +52,7 @@ pub spec fn Counted.is_of(self, spans: [Span], languages: [Text]) -> Bool {
     })
     and @used.all_distinct(each => each.language)
     and @unknown == letters_under(spans, :unknown)
-    and @total() == letters_in(spans)
+    and @total() == letters_in_spans(spans)
 }
 
 pub spec fn Counted.total(self) -> Int { @used.sum(each => each.letters) + @unknown }

@@ -2,7 +2,7 @@
 part proofs/shares
 
 import ./limits { max_languages, max_size }
-import ./spans { Label, Span, is_label, letters_in }
+import ./spans { Label, Span, is_label, letters_in_spans }
 
 // How much of a text has this label. A tiny share may round to 0 percent.
 pub data Share { label: Label, letters: Int, percent: Int }
@@ -57,7 +57,7 @@ pub type Tally {
   claim @unknown + @languages.sum() == @letters() <= max_size
   claim 0 <= @unknown <= @letters() and every each in @languages { 0 <= each <= @letters() }
 
-pub spec fn Tally.letters(self) -> Int { letters_in(@counted) }
+pub spec fn Tally.letters(self) -> Int { letters_in_spans(@counted) }
 
 pub fn Tally.new() -> Tally {
   claim result.counted == []

@@ -29,21 +29,21 @@ pub spec fn is_label(label: Label, languages: Int) -> Bool {
   if label is :language(i) { 0 <= i < languages } else { true }
 }
 
-pub spec fn letters_in(spans: [Span]) -> Int { spans.sum(span => span.letters) }
+pub spec fn letters_in_spans(spans: [Span]) -> Int { spans.sum(span => span.letters) }
 
-// Each span has a letter, and ends at the start that goes with the letter after its last one.
 // `starts` has, for each of the message's letters, where a span would begin if that were its first.
-pub spec fn end_at_letters(spans: [Span], starts: [Int]) -> Bool {
+// Each of these spans has a letter, and ends where one would begin at the letter after its last.
+pub spec fn end_at_starts(spans: [Span], starts: [Int]) -> Bool {
   every i in 0..spans.size {
-    spans[i].letters > 0 and starts.get(letters_in(spans[..i + 1])) == spans[i].end
+    spans[i].letters > 0 and starts.get(letters_in_spans(spans[..i + 1])) == spans[i].end
   }
 }
 
 // These spans are a whole message's. They have each letter once, and a switch only falls at one of
 // `starts`, between spans that both have one.
-pub spec fn divide_letters(spans: [Span], starts: [Int]) -> Bool {
+pub spec fn meet_at_starts(spans: [Span], starts: [Int]) -> Bool {
   if spans.size == 0 { return starts.size == 0 }
-  letters_in(spans) == starts.size and end_at_letters(spans[..spans.size - 1], starts)
+  letters_in_spans(spans) == starts.size and end_at_starts(spans[..spans.size - 1], starts)
 }
 
 // A span without its offsets.
@@ -81,10 +81,10 @@ pub spec fn OpenSpan.runs(self) -> List<Run> {
   runs_of(@earlier) + [Run { label: @label, letters: @letters }]
 }
 
-pub spec fn OpenSpan.letters_so_far(self) -> Int { letters_in(@earlier) + @letters }
+pub spec fn OpenSpan.letters_so_far(self) -> Int { letters_in_spans(@earlier) + @letters }
 
 pub spec fn OpenSpan.fits(self, starts: [Int], languages: Int) -> Bool {
-  end_at_letters(@earlier, starts)
+  end_at_starts(@earlier, starts)
     and @letters_so_far() <= starts.size
     and are_labeled(@earlier, languages)
     and is_label(@label, languages)

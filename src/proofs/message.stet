@@ -17,19 +17,19 @@ spec fn Message.has_decided(self, count: Int, starts: [Int]) -> Bool {
     and are_waiting(@waiting, @given)
     and @open.fits(starts, @search.languages)
     and @tally.counted == @ended()
-    and @open.letters_so_far() == letters_in(@given[..count])
+    and @open.letters_so_far() == letters_in_words(@given[..count])
     and @settings.can_search(@scored())
     and @search == @settings.searched(@scored())
     and @open.runs() == @settings.runs(@scored(), count)
 }
 
-spec fn letters_in(given: [Word]) -> Int { given.sum(word => word.letters) }
+spec fn letters_in_words(given: [Word]) -> Int { given.sum(word => word.letters) }
 
 spec fn are_placed(given: [Word], starts: [Int]) -> Bool {
   every i in 0..given.size {
     given[i].letters > 0
-      and starts.get(letters_in(given[..i])) == given[i].start
-      and letters_in(given[..i + 1]) <= starts.size
+      and starts.get(letters_in_words(given[..i])) == given[i].start
+      and letters_in_words(given[..i + 1]) <= starts.size
   }
 }
 

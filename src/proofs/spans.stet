@@ -1,8 +1,8 @@
 // Lemmas about where spans begin, and how many letters they have.
 part of spans
 
-pub proof fn starts_before_the_next_letter(open: OpenSpan, starts: [Int], end: Int) {
-  require end_at_letters(open.earlier, starts), is_rising(starts, end)
+pub proof fn starts_before_the_next_span(open: OpenSpan, starts: [Int], end: Int) {
+  require end_at_starts(open.earlier, starts), is_rising(starts, end)
   claim if end > 0 { open.start < end }
   claim if open.letters > 0 and starts.get(open.letters_so_far()) is some(next) {
     open.start < next
@@ -10,7 +10,7 @@ pub proof fn starts_before_the_next_letter(open: OpenSpan, starts: [Int], end: I
 }
 
 pub proof fn switches_can_begin(found: [Span], text: [u8]) {
-  require covers(found, 0, text.size), divide_letters(found, span_starts(text))
+  require covers(found, 0, text.size), meet_at_starts(found, span_starts(text))
   claim every i in 1..found.size { can_begin(text, found[i].start) }
 
   reading.starts_can_begin(text)
@@ -30,7 +30,7 @@ pub proof fn openers_stay_with_their_word(found: [Span], text: [u8]) {
 pub proof fn letters_are_counted(found: [Span], text: [u8]) {
   spec letters = letter_starts(text)
 
-  require covers(found, 0, text.size), divide_letters(found, span_starts(text))
+  require covers(found, 0, text.size), meet_at_starts(found, span_starts(text))
 
   claim every i in 0..found.size {
     found[i].letters == letters.count(at => found[i].start <= at < found[i].end)
@@ -43,12 +43,12 @@ pub proof fn letters_are_counted(found: [Span], text: [u8]) {
 }
 
 proof fn span_has_its_letters(found: [Span], starts: [Int], letters: [Int], size: Int, i: Int) {
-  require covers(found, 0, size), divide_letters(found, starts)
+  require covers(found, 0, size), meet_at_starts(found, starts)
   require interleave(starts, letters), is_rising(letters, size), 0 <= i < found.size
   claim found[i].letters == letters.count(at => found[i].start <= at < found[i].end)
   claim found.size == 1 or found[i].letters > 0
 
-  from = letters_in(found[..i])
+  from = letters_in_spans(found[..i])
   to = from + found[i].letters
 
   count_of_range(letters, found[i].start, found[i].end, from, to)
@@ -95,7 +95,7 @@ pub proof fn last_span_completes(open: OpenSpan, last: Span, starts: [Int], lang
   require open.fits(starts, languages), open.letters_so_far() == starts.size
   require open.start < last.end, last == open.up_to(last.end)
 
-  claim covers(all, 0, last.end) and divide_letters(all, starts) and are_labeled(all, languages)
+  claim covers(all, 0, last.end) and meet_at_starts(all, starts) and are_labeled(all, languages)
   claim runs_of(all) == open.runs()
   claim open.labels().is_prefix_of(all.map(span => span.label))
 }
@@ -103,8 +103,8 @@ pub proof fn last_span_completes(open: OpenSpan, last: Span, starts: [Int], lang
 pub proof fn runs_decide_spans(a: [Span], b: [Span], starts: [Int], size: Int) {
   require covers(a, 0, size),
     covers(b, 0, size),
-    divide_letters(a, starts),
-    divide_letters(b, starts)
+    meet_at_starts(a, starts),
+    meet_at_starts(b, starts)
   require size == 0 or runs_of(a) == runs_of(b)
   claim a == b
 
