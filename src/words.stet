@@ -31,15 +31,21 @@ pub spec fn are_word_costs(costs: Costs, languages: Int) -> Bool {
 // at its first letter if it was cut from a longer word.
 pub data Word { start: Int, letters: Int, costs: Costs }
 
+// The last whitespace, and where it ends, along with anything that a reader sees as part of it.
+type Whitespace { value: Char, end: Int }
+
 pub type Reader {
   pub readonly decoder: Decoder = Decoder.new(),
-  // Between words, this already has the start of the next one.
-  word: Word = Word { start: 0, letters: 0, costs: [0; lanes] },
-  space: Char = '\n',  // The last whitespace. A message begins as a line does.
-  scored: Int = 0,     // The bytes of `word` that have been scored. It's 0 between words.
+  space: Whitespace = Whitespace { value: '\n', end: 0 },  // A message begins as a line does.
+
+  // The rest are of the word that's being read.
+  cut_at: Int? = none,  // Its first letter, if it was cut from a longer word.
+  letters: Int = 0,
+  costs: Costs = [0; lanes],
+  scored: Int = 0,  // How many of its bytes have been scored. It's 0 between words.
   context: Context = word_start,
-  last: Char = ' ',                                     // The last letter or mark of `word`.
-  bytes: ProofOnly<List<u8>> = proof_only([' ', ' ']),  // Those of `word`, after two of context.
+  last: Char = ' ',                                     // Its last letter or mark.
+  bytes: ProofOnly<List<u8>> = proof_only([' ', ' ']),  // Its bytes, after two of context.
 }
 
 pub spec fn Reader.text(self) -> [u8] { @decoder.text }
@@ -49,25 +55,27 @@ pub spec fn Reader.spelling(self, tables: Tables) -> Spelling {
 }
 
 // How many of the text's letters are in words that have been returned.
-pub spec fn Reader.letters_given(self) -> Int { span_starts(@text()).size - @word.letters }
+pub spec fn Reader.letters_given(self) -> Int { span_starts(@text()).size - @letters }
 
 // Holds between calls, if the reader is always given the same tables.
 pub spec fn Reader.is_sound(self, tables: Tables) -> Bool {
   expected = @spelling(tables)
   @is_scored(tables)
-    and (@bytes, @word.letters, @last) == (expected.bytes, expected.letters, expected.last)
-    and 0 <= @word.letters <= span_starts(@text()).size
-    and (@scored > 0) == (@word.letters > 0)
+    and (@bytes, @letters, @last) == (expected.bytes, expected.letters, expected.last)
+    and 0 <= @letters <= span_starts(@text()).size
+    and (@scored > 0) == (@letters > 0)
     and if @scored == 0 {
-      open_gap(@text()) is some(gap) and gap.space == @space and gap.end == @word.start
+      open_gap(@text()) is some(gap)
+        and gap.space == @space.value
+        and gap.end == @space.end
+        and @cut_at is none
     } else {
-      open_gap(@text()) is none and @word.start == span_starts(@text())[@letters_given()]
+      open_gap(@text()) is none and @start() == span_starts(@text())[@letters_given()]
     }
 }
 
 spec fn Reader.is_scored(self, tables: Tables) -> Bool {
-  are_scores_of(@word.costs, @context, tables, @bytes)
-    and @scored == min(@bytes.size - 2, max_scored)
+  are_scores_of(@costs, @context, tables, @bytes) and @scored == min(@bytes.size - 2, max_scored)
 }
 
 spec fn are_scores_of(costs: Costs, context: Context, tables: Tables, bytes: [u8]) -> Bool {
@@ -156,7 +164,7 @@ inline fn Reader.read_ascii_letters(edit self, tables: Tables, chunk: [u8], edit
 
   from = at
   end = min(chunk.size, from + long_word - @scored)
-  var costs = @word.costs, context = @context
+  var costs = @costs, context = @context
   spec var bytes = @bytes
   while at < end {
     invariant are_scores_of(costs, context, tables, bytes)
@@ -176,8 +184,8 @@ inline fn Reader.read_ascii_letters(edit self, tables: Tables, chunk: [u8], edit
   proof spelling.more_ascii_letters(tables, @text(), chunk[from..at])
   proof reading.more_bytes(@text(), chunk[from..at])
   @decoder.read_ascii(chunk[from..at])
-  @word.costs = costs
-  @word.letters += at - from
+  @costs = costs
+  @letters += at - from
   @scored += at - from
   @context = context
   @last = Char(chunk[at - 1])
@@ -202,31 +210,40 @@ inline fn Reader.read_other(edit self, tables: Tables, byte: u8) -> Word? {
       @add(tables, c.value)
       none
     }
+    :skipped if @scored > 0 => none
     :mark | :skipped => {
-      // What joins the whitespace stays with it, so that no span begins inside a character.
-      is_first = @scored == 0 and @word.start == @decoder.size - c.value.utf8_size()
-      if is_first and characters.joins_space(@space, c.value) { @word.start = @decoder.size }
+      @join_to_space(c.value)
       none
     }
     :letter => {
       is_cut = @scored >= long_word and characters.can_cut_between(@last, c.value)
       piece: Word? = if is_cut { @take_word(tables) } else { none }
-      if is_cut { @word.start = c.start }
-      @word.letters += 1
+      if is_cut { @cut_at = c.start }
+      @letters += 1
       @add(tables, c.value)
+
+      // These steps spare the prover a long search.
+      prove @is_sound(tables)
+      prove @has_placed(old self, piece)
       piece
     }
   }
 }
 
-// Ends any word at the whitespace that was just decoded, and starts the next one after it.
+// Ends any word at the whitespace that was just decoded.
 inline fn Reader.read_space(edit self, tables: Tables, space: Char) -> Word? {
   proved require @is_scored(tables)
 
   word: Word? = if @scored > 0 { @end_word(tables) } else { none }
-  @word.start = @decoder.size
-  @space = space
+  @space = Whitespace { value: space, end: @decoder.size }
   word
+}
+
+// Takes a character that was just decoded between words. If it joins the whitespace it stays with
+// that, so that no span begins inside a character.
+inline fn Reader.join_to_space(edit self, c: Char) {
+  touches = @space.end == @decoder.size - c.utf8_size()
+  if touches and characters.joins_space(@space.value, c) { @space.end = @decoder.size }
 }
 
 inline fn Reader.add(edit self, tables: Tables, c: Char) {
@@ -245,7 +262,7 @@ inline fn Reader.score(edit self, tables: Tables, byte: u8) {
   claim @is_scored(tables) and @bytes == old @bytes + [byte]
 
   if @scored < max_scored {
-    add_row(edit @word.costs, tables.costs(@context, byte))
+    add_row(edit @costs, tables.costs(@context, byte))
     @scored += 1
   }
 
@@ -263,8 +280,12 @@ inline fn add_row(edit costs: Costs, row: Row) {
 
 inline fn Reader.end_word(edit self, tables: Tables) -> Word {
   proved require @is_scored(tables)
-  claim @is_scored(tables) and @bytes == [' ', ' '] and @word.letters == 0
-  claim result == Word { ..old @word, costs: costs_of(tables, old @bytes + [' ']) }
+  claim @is_scored(tables) and @bytes == [' ', ' '] and @letters == 0 and @cut_at is none
+  claim result == Word {
+    start: (old self).start(),
+    letters: old @letters,
+    costs: costs_of(tables, old @bytes + [' ']),
+  }
 
   @score(tables, ' ')
   word = @take_word(tables)
@@ -275,12 +296,21 @@ inline fn Reader.end_word(edit self, tables: Tables) -> Word {
 
 inline fn Reader.take_word(edit self, tables: Tables) -> Word {
   proved require @is_scored(tables)
-  claim @is_scored(tables)
-    and @bytes == (old @bytes)[(old @bytes).size - 2..]
-    and @word.letters == 0
-  claim result == Word { ..old @word, costs: costs_of(tables, old @bytes) }
+  claim @is_scored(tables) and @bytes == (old @bytes)[(old @bytes).size - 2..] and @letters == 0
+  claim result == Word {
+    start: (old self).start(),
+    letters: old @letters,
+    costs: costs_of(tables, old @bytes),
+  }
 
+  word = Word { start: @start(), letters: @letters, costs: @costs }
   @scored = 0
   @bytes = proof_only(@bytes[@bytes.size - 2..])
-  replace(edit @word, Word { start: 0, letters: 0, costs: [0; lanes] })
+  @cut_at = none
+  @letters = 0
+  @costs = [0; lanes]
+  word
 }
+
+// Where a span would begin at the word that's being read.
+inline fn Reader.start(self) -> Int { @cut_at else @space.end }
