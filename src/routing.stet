@@ -4,7 +4,9 @@ part proofs/routing
 import ./limits { max_languages, max_size }
 import ./shares { Share, Tally, are_fair, are_shares_of, letters_under }
 import ./spans { Span, is_label, letters_in_spans }
-import ./team { LanguageSet, has, letters_of, set_where }
+import ./team {
+  LanguageSet, are_best_sets, has, letters_of, missed_by_sets, set_where, sets_would_do,
+}
 
 // `languages` has the names of those that they read, spelled as in the model's samples.
 pub data Counselor { name: Text, languages: List<Text> }
@@ -249,7 +251,7 @@ fn choose_team(
   wanted = set_where(used, each => needed.has(each))
   chosen = team.smallest(sets, unread, wanted, letters)
 
-  prove team.would_do(chosen, sets, unread, wanted)
+  prove sets_would_do(chosen, sets, unread, wanted)
   var positions = chosen.map(set => sets.find(set) else panic("it came from the roster"))
   spec found = positions
   positions.sort_by(at => (-letters_of(sets[at], letters), at))

@@ -2,6 +2,9 @@
 //
 // Taking whoever reads the most can make a team too large. But eleven languages have only 2,048
 // sets, so this works out the best team for every set, each from those for smaller sets.
+//
+// The terms here speak of sets of bits. routing.stet has the same ideas for counselors, and
+// proofs/routing.stet shows that the two agree.
 part proofs/team
 
 import ./limits { max_languages, max_size }
@@ -30,13 +33,13 @@ pub fn set_where<T>(items: [T], is_wanted: fn(T) -> Bool) -> LanguageSet {
 
 // `letters` has each language's count.
 pub fn letters_of(set: LanguageSet, letters: [Int]) -> Int {
-  proved require are_counts(letters)
-  claim result == missed_by([], set, letters)
+  proved require are_counts_by_bit(letters)
+  claim result == missed_by_sets([], set, letters)
   claim never panics
 
   var total = 0
   for i, count in letters {
-    invariant total == missed_by([], set, letters[..i]) and 0 <= total <= i * max_size
+    invariant total == missed_by_sets([], set, letters[..i]) and 0 <= total <= i * max_size
 
     if has(set, i) { total += count }
   }
@@ -44,7 +47,7 @@ pub fn letters_of(set: LanguageSet, letters: [Int]) -> Int {
   total
 }
 
-pub spec fn are_counts(letters: [Int]) -> Bool {
+pub spec fn are_counts_by_bit(letters: [Int]) -> Bool {
   letters.size <= max_languages and every count in letters { 0 <= count <= max_size }
 }
 
@@ -57,16 +60,16 @@ pub spec fn is_left(i: Int, members: [LanguageSet], unread: LanguageSet) -> Bool
 }
 
 // The letters of the languages in `unread` that no member reads.
-pub spec fn missed_by(members: [LanguageSet], unread: LanguageSet, letters: [Int]) -> Int {
+pub spec fn missed_by_sets(members: [LanguageSet], unread: LanguageSet, letters: [Int]) -> Int {
   decreases letters.size
 
   last = letters.last() else return 0
-  missed_by(members, unread, letters[..letters.size - 1])
+  missed_by_sets(members, unread, letters[..letters.size - 1])
     + if is_left(letters.size - 1, members, unread) { last } else { 0 }
 }
 
 // The members are on the roster, and leave no needed language unread that somebody on it reads.
-pub spec fn would_do(
+pub spec fn sets_would_do(
   members: [LanguageSet],
   roster: [LanguageSet],
   unread: LanguageSet,
@@ -78,7 +81,7 @@ pub spec fn would_do(
 }
 
 // They would do, no smaller team would, and none of their size misses fewer letters.
-pub spec fn is_best(
+pub spec fn are_best_sets(
   members: [LanguageSet],
   roster: [LanguageSet],
   unread: LanguageSet,
@@ -87,19 +90,22 @@ pub spec fn is_best(
 ) -> Bool {
   opaque
 
-  would_do(members, roster, unread, needed) and every other: List<LanguageSet> {
-    if would_do(other, roster, unread, needed) { is_no_worse(members, other, unread, letters) }
+  sets_would_do(members, roster, unread, needed) and every other: List<LanguageSet> {
+    if sets_would_do(other, roster, unread, needed) {
+      sets_are_no_worse(members, other, unread, letters)
+    }
   }
 }
 
-pub spec fn is_no_worse(
+pub spec fn sets_are_no_worse(
   a: [LanguageSet],
   b: [LanguageSet],
   unread: LanguageSet,
   letters: [Int],
 ) -> Bool {
   a.size < b.size
-    or (a.size == b.size and missed_by(a, unread, letters) <= missed_by(b, unread, letters))
+    or (a.size == b.size
+      and missed_by_sets(a, unread, letters) <= missed_by_sets(b, unread, letters))
 }
 
 type Team { members: List<LanguageSet>, missed_letters: Int }
@@ -113,8 +119,8 @@ pub fn smallest(
   needed: LanguageSet,
   letters: [Int],
 ) -> List<LanguageSet> {
-  proved require are_counts(letters)
-  claim is_best(result, roster, unread, needed, letters)
+  proved require are_counts_by_bit(letters)
+  claim are_best_sets(result, roster, unread, needed, letters)
   claim never panics
   claim terminates
 
@@ -125,7 +131,7 @@ pub fn smallest(
   var best = List<Team>()
   for left in 0..unread + 1 {
     // The table so far is right, which is all that the next entry relies on.
-    invariant best.size == left and are_best(best, candidates, needed, letters)
+    invariant best.size == left and is_table_right(best, candidates, needed, letters)
 
     best.push(best_team(candidates, left, needed, letters, best))
   }
@@ -142,10 +148,10 @@ fn best_team(
   letters: [Int],
   best: [Team],
 ) -> Team {
-  proved require are_counts(letters) and best.size == unread
-  proved require are_best(best, candidates, needed, letters)
-  claim is_best(result.members, candidates, unread, needed, letters)
-  claim result.missed_letters == missed_by(result.members, unread, letters)
+  proved require are_counts_by_bit(letters) and best.size == unread
+  proved require is_table_right(best, candidates, needed, letters)
+  claim are_best_sets(result.members, candidates, unread, needed, letters)
+  claim result.missed_letters == missed_by_sets(result.members, unread, letters)
   claim never panics
 
   // In a smallest team, everyone adds a needed language. Of those who tie, min_by takes the first.

@@ -104,7 +104,7 @@ proof fn miss_alike(problem: Problem, group: [Counselor], members: [LanguageSet]
   require problem.letters == problem.used.map(each => each.letters)
   decreases count
   claim missed_by(group, problem.used[..count])
-    == team.missed_by(members, problem.unread, problem.letters[..count])
+    == missed_by_sets(members, problem.unread, problem.letters[..count])
 
   if count > 0 { miss_alike(problem, group, members, count - 1) }
 }
@@ -115,8 +115,8 @@ proof fn do_alike(problem: Problem, group: [Counselor], members: [LanguageSet], 
   require every set in members { problem.sets.has(set) }
   require present is none or any member in group { member.name == present }
   claim would_do(group, problem.roster, problem.needed, present)
-    == team.would_do(members, problem.sets, problem.unread, problem.wanted)
-  claim missed_by(group, problem.used) == team.missed_by(members, problem.unread, problem.letters)
+    == sets_would_do(members, problem.sets, problem.unread, problem.wanted)
+  claim missed_by(group, problem.used) == missed_by_sets(members, problem.unread, problem.letters)
 
   prove every i in 0..problem.used.size {
     team.any_has(problem.sets, i) == is_read_by(problem.roster, problem.used[i].language)
@@ -141,11 +141,11 @@ proof fn no_group_is_better(
   present: Str?,
 ) {
   require problem.is_consistent(present), other.size <= 1 << 48
-  require team.is_best(chosen, problem.sets, problem.unread, problem.wanted, problem.letters)
+  require are_best_sets(chosen, problem.sets, problem.unread, problem.wanted, problem.letters)
   require would_do(other, problem.roster, problem.needed, present)
   claim chosen.size + problem.staying.size < other.size
     or (chosen.size + problem.staying.size == other.size
-      and team.missed_by(chosen, problem.unread, problem.letters) <= missed_by(other, problem.used))
+      and missed_by_sets(chosen, problem.unread, problem.letters) <= missed_by(other, problem.used))
 
   at = other.find_where(member => member.name == present)
   joining = if at is some(i) { other.without(i) } else { other }
@@ -175,7 +175,7 @@ proof fn best_sets_make_best_team(
   spec members = problem.staying + joining
 
   require problem.is_consistent(present), joining.size == chosen.size
-  require team.is_best(chosen, problem.sets, problem.unread, problem.wanted, problem.letters)
+  require are_best_sets(chosen, problem.sets, problem.unread, problem.wanted, problem.letters)
   require every member in joining {
     problem.roster.has(member) and any set in chosen { stands_for(set, member, problem.used) }
   }
@@ -186,7 +186,7 @@ proof fn best_sets_make_best_team(
 
   claim is_best(members, problem.roster, problem.used, problem.needed, present)
 
-  prove team.would_do(chosen, problem.sets, problem.unread, problem.wanted)
+  prove sets_would_do(chosen, problem.sets, problem.unread, problem.wanted)
   prove every i in 0..problem.used.size {
     team.any_has(chosen, i) == is_read_by(joining, problem.used[i].language)
   }

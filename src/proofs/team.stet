@@ -1,10 +1,15 @@
 // Why the best team for a set is one helper and the best team for what that helper leaves.
 part of team
 
-spec fn are_best(best: [Team], roster: [LanguageSet], needed: LanguageSet, letters: [Int]) -> Bool {
+spec fn is_table_right(
+  best: [Team],
+  roster: [LanguageSet],
+  needed: LanguageSet,
+  letters: [Int],
+) -> Bool {
   best.size <= 1 << max_languages and every unread in 0..best.size {
-    is_best(best[unread].members, roster, unread, needed, letters)
-      and best[unread].missed_letters == missed_by(best[unread].members, unread, letters)
+    are_best_sets(best[unread].members, roster, unread, needed, letters)
+      and best[unread].missed_letters == missed_by_sets(best[unread].members, unread, letters)
   }
 }
 
@@ -33,8 +38,8 @@ proof fn one_and_the_rest(
 
   require 0 <= at < members.size, roster.has(members[at])
 
-  claim would_do(members, roster, unread, needed) == would_do(rest, roster, left, needed)
-  claim missed_by(members, unread, letters) == missed_by(rest, left, letters)
+  claim sets_would_do(members, roster, unread, needed) == sets_would_do(rest, roster, left, needed)
+  claim missed_by_sets(members, unread, letters) == missed_by_sets(rest, left, letters)
 }
 
 proof fn best_helper_leads(
@@ -48,7 +53,7 @@ proof fn best_helper_leads(
   spec rest = best[unread & ~first]
   spec members = [first] + rest.members
 
-  require best.size == unread, are_best(best, roster, needed, letters)
+  require best.size == unread, is_table_right(best, roster, needed, letters)
   require roster.has(first), first & unread & needed != 0, 0 <= unread & ~first < unread
   require every reads in roster {
     if reads & unread & needed != 0 {
@@ -56,15 +61,17 @@ proof fn best_helper_leads(
     }
   }
 
-  claim is_best(members, roster, unread, needed, letters)
-  claim missed_by(members, unread, letters) == rest.missed_letters
+  claim are_best_sets(members, roster, unread, needed, letters)
+  claim missed_by_sets(members, unread, letters) == rest.missed_letters
 
   prove members.without(0) == rest.members
   one_and_the_rest(members, 0, roster, unread, needed, letters)
   prove every other: List<LanguageSet> {
-    if would_do(other, roster, unread, needed) { is_no_worse(members, other, unread, letters) }
+    if sets_would_do(other, roster, unread, needed) {
+      sets_are_no_worse(members, other, unread, letters)
+    }
   } by {
-    if would_do(other, roster, unread, needed) {
+    if sets_would_do(other, roster, unread, needed) {
       at = a_helper(other, first, roster, unread, needed)
       one_and_the_rest(other, at, roster, unread, needed, letters)
       left = unread & ~other[at]
@@ -86,7 +93,7 @@ spec fn a_helper(
   unread: LanguageSet,
   needed: LanguageSet,
 ) -> Int {
-  require would_do(members, roster, unread, needed)
+  require sets_would_do(members, roster, unread, needed)
   require roster.has(helper), helper & unread & needed != 0
   claim 0 <= result < members.size and members[result] & unread & needed != 0
 
@@ -110,9 +117,10 @@ pub proof fn beats(
   needed: LanguageSet,
   letters: [Int],
 ) {
-  require is_best(members, roster, unread, needed, letters), would_do(other, roster, unread, needed)
+  require are_best_sets(members, roster, unread, needed, letters),
+    sets_would_do(other, roster, unread, needed)
   require other.size <= 1 << 48
-  claim is_no_worse(members, other, unread, letters)
+  claim sets_are_no_worse(members, other, unread, letters)
 }
 
 proof fn same_roster(
@@ -123,11 +131,11 @@ proof fn same_roster(
   needed: LanguageSet,
   letters: [Int],
 ) {
-  require is_best(members, a, unread, needed, letters)
+  require are_best_sets(members, a, unread, needed, letters)
   require (every set in a { b.has(set) }), every set in b { a.has(set) }
-  claim is_best(members, b, unread, needed, letters)
+  claim are_best_sets(members, b, unread, needed, letters)
 
   prove every other: List<LanguageSet> {
-    would_do(other, a, unread, needed) == would_do(other, b, unread, needed)
+    sets_would_do(other, a, unread, needed) == sets_would_do(other, b, unread, needed)
   }
 }
