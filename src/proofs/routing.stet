@@ -140,7 +140,7 @@ proof fn no_group_is_better(
   other: List<Counselor>,
   present: Str?,
 ) {
-  require problem.is_consistent(present), other.size <= 1 << 48
+  require problem.is_consistent(present), other.size <= team.max_list_size
   require are_best_sets(chosen, problem.sets, problem.unread, problem.wanted, problem.letters)
   require would_do(other, problem.roster, problem.needed, present)
   claim chosen.size + problem.staying.size < other.size

@@ -1,6 +1,11 @@
 // Why the best team for a set is one helper and the best team for what that helper leaves.
 part of team
 
+// The most items that a List can hold in Stet. It's no limit of this package's. A claim about every
+// List only covers those that could exist, but a list in a proof can have any size, so a lemma that
+// applies such a claim has to require this.
+pub const max_list_size = 1 << 48
+
 spec fn is_table_right(
   best: [Team],
   roster: [LanguageSet],
@@ -109,7 +114,8 @@ spec fn a_helper(
   members.find_where(reads => reads & unread & needed != 0) else 0
 }
 
-pub proof fn beats(
+// The best team is no worse than one particular other.
+proof fn beats(
   members: [LanguageSet],
   other: [LanguageSet],
   roster: [LanguageSet],
@@ -119,7 +125,7 @@ pub proof fn beats(
 ) {
   require are_best_sets(members, roster, unread, needed, letters),
     sets_would_do(other, roster, unread, needed)
-  require other.size <= 1 << 48
+  require other.size <= max_list_size
   claim sets_are_no_worse(members, other, unread, letters)
 }
 
