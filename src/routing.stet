@@ -250,28 +250,27 @@ fn choose_team(
   unread = set_where(used, each => not can_read(staying, each.language))
   wanted = set_where(used, each => needed.has(each))
   chosen = team.smallest(sets, unread, wanted, letters)
+  positions = positions_of(chosen, sets, letters)
 
-  prove sets_would_do(chosen, sets, unread, wanted)
+  proof chosen_make_best_team(
+    Problem { roster, used, needed, staying, sets, unread, wanted, letters },
+    chosen,
+    positions,
+    present,
+  )
+  staying + positions.map(at => roster[at])
+}
+
+// Where the first counselor with each chosen set is on the roster, with those who read most first.
+fn positions_of(chosen: [LanguageSet], sets: [LanguageSet], letters: [Int]) -> List<Int> {
+  proved require team.are_counts_by_bit(letters) and every set in chosen { sets.has(set) }
+  claim are_positions_of(result, chosen, sets)
+  claim never panics
+  claim terminates
+
   var positions = chosen.map(set => sets.find(set) else panic("it came from the roster"))
   spec found = positions
   positions.sort_by(at => (-letters_of(sets[at], letters), at))
-  joining = positions.map(at => roster[at])
-  prove every at in positions { found.has(at) }
-  prove every at in found { positions.has(at) }
-  prove every at in 0..roster.size { stands_for(sets[at], roster[at], used) }
-  prove every j in 0..positions.size {
-    chosen.has(sets[positions[j]]) and joining[j] == roster[positions[j]]
-  }
-
-  prove every j in 0..chosen.size {
-    chosen[j] == sets[found[j]] and joining.has(roster[found[j]])
-  }
-
-  proof best_sets_make_best_team(
-    Problem { roster, used, needed, staying, sets, unread, wanted, letters },
-    chosen,
-    joining,
-    present,
-  )
-  staying + joining
+  proof order_is_free(found, positions, chosen, sets)
+  positions
 }

@@ -121,6 +121,7 @@ pub fn smallest(
 ) -> List<LanguageSet> {
   proved require are_counts_by_bit(letters)
   claim are_best_sets(result, roster, unread, needed, letters)
+  claim every set in result { roster.has(set) }
   claim never panics
   claim terminates
 

@@ -166,6 +166,42 @@ proof fn no_group_is_better(
   do_alike(problem, other, members, present)
 }
 
+// Each chosen set is at one of these positions in `sets`, and no other set is.
+spec fn are_positions_of(positions: [Int], chosen: [LanguageSet], sets: [LanguageSet]) -> Bool {
+  positions.size == chosen.size
+    and (every at in positions { 0 <= at < sets.size and chosen.has(sets[at]) })
+    and every set in chosen {
+      any at in positions { sets[at] == set }
+    }
+}
+
+proof fn order_is_free(found: [Int], sorted: [Int], chosen: [LanguageSet], sets: [LanguageSet]) {
+  require found.size == sorted.size == chosen.size
+  require every j in 0..chosen.size { sets.get(found[j]) == chosen[j] }
+  require (every at in sorted { found.has(at) }), every at in found { sorted.has(at) }
+  claim are_positions_of(sorted, chosen, sets)
+}
+
+proof fn chosen_make_best_team(
+  problem: Problem,
+  chosen: [LanguageSet],
+  positions: [Int],
+  present: Str?,
+) {
+  spec joining = positions.map(at => problem.roster[at])
+
+  require problem.is_consistent(present), are_positions_of(positions, chosen, problem.sets)
+  require are_best_sets(chosen, problem.sets, problem.unread, problem.wanted, problem.letters)
+
+  claim is_best(problem.staying + joining, problem.roster, problem.used, problem.needed, present)
+
+  prove every j in 0..positions.size {
+    chosen.has(problem.sets[positions[j]]) and joining[j] == problem.roster[positions[j]]
+  }
+
+  best_sets_make_best_team(problem, chosen, joining, present)
+}
+
 proof fn best_sets_make_best_team(
   problem: Problem,
   chosen: [LanguageSet],
