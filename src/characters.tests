@@ -1,5 +1,5 @@
 import unicode
-import ../tests/helpers { is_enclosed_letter }
+import ../tests/helpers/unicode_properties { is_enclosed_letter }
 
 test kind {
   'q'        => :letter

@@ -2,7 +2,9 @@
 import random
 import ../made_up
 import ../spotter { Model, Sample }
-import ./helpers { alphabets, described, english, languages, routed, written_in, zulu }
+import ./helpers/answers { described, routed }
+import ./helpers/generators { alphabets, written_in }
+import ./helpers/models { english, languages, zulu }
 
 const russian = Sample { language: "Russian", text: "мне нужна помощь" }
 const greek = Sample { language: "Greek", text: "χρειάζομαι βοήθεια" }

@@ -6,7 +6,9 @@ import ../spotter { Label, Model, Span }
 import ../src/tables { Tables }
 import ../src/training/counts { Counts }
 import ../src/training/layout
-import ./helpers { damaged_text, is_enclosed_letter, samples }
+import ./helpers/generators { damaged_text }
+import ./helpers/models { samples }
+import ./helpers/unicode_properties { is_enclosed_letter }
 
 // `scored` is the word's folded bytes, after the two that come before them.
 data Word { start: Int, letters: Int, scored: List<u8> }

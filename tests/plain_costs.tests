@@ -5,7 +5,8 @@ import unicode
 import ../src/tables { Tables }
 import ../src/training/counts { Counts }
 import ../src/training/layout
-import ./helpers { alphabets, languages, written_in }
+import ./helpers/generators { alphabets, written_in }
+import ./helpers/models { languages }
 
 // Every run of three bytes in a sample of lower-case words, for both ways to type an accent.
 fn runs_in(sample: Str) -> List<[u8; 3]> {

@@ -1,7 +1,8 @@
 // A slow and obvious router, to check the real one against. It tries every group of counselors.
 import random
 import ../spotter { Conversation, Counselor, LanguageLetters, Routing }
-import ./helpers { languages, message_of, model_of, one_word_model }
+import ./helpers/models { languages, model_of }
+import ./helpers/shorthand { message_of, one_word_model }
 
 fn reads(group: [Counselor], language: Str) -> Bool {
   group.any(member => member.languages.has(language))

@@ -2,7 +2,7 @@
 import ../spotter {
   Conversation, Counselor, LanguageLetters, Overlook, Routing, RoutingError, Share,
 }
-import ./helpers { message_of, one_word_model, roster_of }
+import ./helpers/shorthand { message_of, one_word_model, roster_of }
 
 fn conversation_of(messages: [Str]) -> Conversation {
   var conversation = Conversation.new(one_word_model(6))

@@ -3,9 +3,10 @@ import random
 import unicode
 import ../made_up
 import ../spotter { Conversation, Label, Model, Sample }
-import ./helpers {
-  damaged_text, is_enclosed_letter, languages, messy_text, model_of, samples, send_in_chunks,
-}
+import ./helpers/answers { send_in_chunks }
+import ./helpers/generators { damaged_text, messy_text }
+import ./helpers/models { languages, model_of, samples }
+import ./helpers/unicode_properties { is_enclosed_letter }
 
 // Training takes longer than labeling, so each test labels several messages with one model.
 fn seeds(seed: u32) -> List<Int> { List.filled_by(12, i => Int(seed) * 12 + i) }

@@ -2,7 +2,10 @@
 import random
 import unicode
 import ../spotter { Model, Sample }
-import ./helpers { described, messy_text, one_word_model, samples }
+import ./helpers/answers { described }
+import ./helpers/generators { messy_text }
+import ./helpers/models { samples }
+import ./helpers/shorthand { one_word_model }
 
 test "a temperature, an ordinal or a dose causes no switch" {
   model = one_word_model(6)

@@ -1,6 +1,6 @@
 // Where a span begins, in cases that were worked out by hand.
 import ../spotter { Conversation, Share }
-import ./helpers { one_word_model }
+import ./helpers/shorthand { one_word_model }
 
 // The spans on one line. The message is sent whole, and again one byte at a time.
 fn spans_of(message: [u8]) -> Text {

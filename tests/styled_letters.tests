@@ -1,6 +1,9 @@
 // Letters in a style, such as bold or circled, which count but aren't read as plain ones.
 import ../spotter { Conversation, Model, Sample }
-import ./helpers { alphabets, described, english, is_styled_letter, routed, zulu }
+import ./helpers/answers { described, routed }
+import ./helpers/generators { alphabets }
+import ./helpers/models { english, zulu }
+import ./helpers/unicode_properties { is_styled_letter }
 
 test "circled letters are unknown, and raise a doubt" {
   model = Model.train([english, zulu])

@@ -1,0 +1,31 @@
+// Ways to send a message, and to get an answer that's easy to compare.
+import random
+import ../../spotter { Conversation, Counselor, Model, Report, Routing, Span }
+
+// A message's spans on one line, each with its number of letters.
+pub fn described(model: Model, message: Str) -> Text {
+  model.label(message).spans
+    .map(span => "{model.name(span.label)} {span.start}..{span.end} ({span.letters})")
+    .join(", ")
+}
+
+// Who would take a message, if the only counselor is P, who reads English.
+pub fn routed(model: Model, message: Str) -> Routing {
+  var conversation = Conversation.new(model)
+  _ = conversation.push(message)
+  _ = conversation.finish()
+  conversation.route([Counselor { name: "P", languages: ["English"] }]) catch e { panic("{e}") }
+}
+
+// Sends a message in chunks of random sizes, some of them empty, and gathers all of its spans.
+pub fn send_in_chunks(edit conversation: Conversation, message: [u8], seed: Int) -> Report {
+  var rng = random.stream(seed, 2), spans = List<Span>(), at = 0
+  while at < message.size {
+    end = min(at + rng.below(1 + (1 << rng.below(9))), message.size)
+    spans.append(conversation.push(message[at..end]))
+    at = end
+  }
+
+  report = conversation.finish()
+  Report { spans: spans + report.spans, shares: report.shares }
+}
