@@ -1,15 +1,4 @@
-import ./made_up
-
-const languages: List<made_up.Language> = made_up.languages()
-
-fn train(sampled: [made_up.Language]) -> Model {
-  Model.train(sampled.map(language => Sample {
-    language: language.name,
-    text: language.text(600, 0),
-  })) catch e {
-    panic("{e}")
-  }
-}
+import ./tests/helpers/models { languages, model_of }
 
 fn Model.pieces(self, text: Str) -> List<(Text, Text)> {
   @label(text).spans.map(span => (copy @name(span.label), copy text[span.start..span.end]))
@@ -19,24 +8,24 @@ fn one(language: Str, text: Str) -> Sample { Sample { language, text } }
 
 test "each of eleven languages is found where it begins" {
   parts = languages.map(language => (language.name, language.text(8, 1) + ". "))
-  expect train(languages).pieces(parts.map(part => part.1).join("")) == parts
+  expect model_of(11, words: 600).pieces(parts.map(part => part.1).join("")) == parts
 }
 
 test "an empty message has no spans, and one with no letters is unknown" {
-  model = train(languages[..2])
+  model = model_of(2, words: 600)
   expect model.pieces("") == []
   expect model.pieces("082 555-0100 !?") == [("unknown", "082 555-0100 !?")]
 }
 
 test "a span is returned as soon as the delay has passed" {
   first = languages[0].text(5, 1) + " "
-  var conversation = Conversation.new(train(languages[..2]))
+  var conversation = Conversation.new(model_of(2, words: 600))
   expect conversation.push(first + languages[1].text(delay + 1, 1)) == []
   expect conversation.push(" ").map(span => (span.start, span.end)) == [(0, first.size)]
 }
 
 test "the label of the span that's still open is known after the delay" {
-  var conversation = Conversation.new(train(languages[..2]))
+  var conversation = Conversation.new(model_of(2, words: 600))
   _ = conversation.push(languages[1].text(delay, 1) + " ")
   expect conversation.current_label() is none
   _ = conversation.push(languages[1].text(1, 2) + " ")
@@ -46,7 +35,7 @@ test "the label of the span that's still open is known after the delay" {
 }
 
 test "a message owes nothing to the one before, even half a character" {
-  model = train(languages[..2])
+  model = model_of(2, words: 600)
   var conversation = Conversation.new(model)
   _ = conversation.push(concat([languages[0].text(20, 1), [0xc5]]))
   _ = conversation.finish()
@@ -71,14 +60,14 @@ test "a message has its own shares, and a conversation adds them up" {
 }
 
 test "a higher penalty passes over a short phrase" {
-  model = train(languages[..2])
+  model = model_of(2, words: 600)
   text = "{languages[0].text(20, 1)} {languages[1].text(3, 1)} {languages[0].text(20, 2)}"
   expect model.label(text).spans.size == 3
   expect model.label(text, switch_penalty: 1000).spans.size == 1
 }
 
 test "a very high penalty makes the switches late" {
-  model = train(languages[..3])
+  model = model_of(3, words: 600)
   text = "{languages[0].text(300, 1)} {languages[1].text(200, 1)} {languages[0].text(300, 2)}"
   [exact, late] = [100, 1000].map(penalty => {
     model.label(text, penalty).spans.map(span => text[..span.start].count(" "))
@@ -121,7 +110,7 @@ test "samples that can't make a model are refused" {
 }
 
 test "a conversation can be filled to its last byte" {
-  var conversation = Conversation.new(train(languages[..2]))
+  var conversation = Conversation.new(model_of(2, words: 600))
   conversation.size = max_size - 3
   expect conversation.push("a b") == []
   expect conversation.finish().shares == [Share { label: :unknown, letters: 2, percent: 100 }]

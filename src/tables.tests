@@ -1,17 +1,6 @@
-import ./training/counts { Counts }
-import ./training/layout { build }
+import ../tests/helpers/models { counts_of, tables_of }
 import ./training/scorer { cost_of }
 import ./training/smoothing { chance_in_run }
-
-fn learned(sample: Str) -> Counts {
-  var counts = Counts.new()
-  counts.learn(sample)
-  counts
-}
-
-fn tables_of(samples: [Str]) -> Tables {
-  build(Map.of_pairs(List.filled_by(samples.size, i => ("{i}", learned(samples[i])))))
-}
 
 fn Tables.run(self, run: [u8]) -> Row { @costs(u16(run[0]) * 256 + u16(run[1]), run[2]) }
 
@@ -58,13 +47,13 @@ test "a byte that no sample has is cheapest as unknown" {
 
 test "case, digits, punctuation and the way that an accent is typed teach nothing" {
   expect tables_of(["  Ṱa-KU, 42 ... \u{301}lo!"]).rows == tables_of(["t\u{32d}aku lo"]).rows
-  expect learned("123 ?! \u{301}").is_empty()
+  expect counts_of("123 ?! \u{301}").is_empty()
 }
 
 test "every run costs what the counts say, whether or not it has a row of its own" {
-  counts = learned("sawubona ṱhoho šala")
-  tables = build(Map.of_pairs([("A", counts)]))
-  [runs] = counts.by_alphabet.values() else panic("the sample is in one alphabet")
+  sample = "sawubona ṱhoho šala"
+  tables = tables_of([sample])
+  [runs] = counts_of(sample).by_alphabet.values() else panic("the sample is in one alphabet")
   bytes = "a ohzšж".bytes
   for first in bytes {
     for second in bytes {

@@ -1,11 +1,6 @@
-import ./training/counts { Counts }
-import ./training/layout { build }
+import ../tests/helpers/models { tables_of }
 
-fn small_tables() -> Tables {
-  var counts = Counts.new()
-  counts.learn("ab ba ṱa šab")
-  build(Map.of_pairs([("A", counts)]))
-}
+fn small_tables() -> Tables { tables_of(["ab ba ṱa šab"]) }
 
 fn read_words(tables: Tables, message: [u8], chunk_size: Int = 1000) -> List<Word> {
   var reader = Reader {}, words = List<Word>()

@@ -4,10 +4,8 @@
 import unicode
 import ../spotter { Label, Model, Span }
 import ../src/tables { Tables }
-import ../src/training/counts { Counts }
-import ../src/training/layout
 import ./helpers/generators { damaged_text }
-import ./helpers/models { samples }
+import ./helpers/models { samples, tables_of }
 import ./helpers/unicode_properties { is_enclosed_letter }
 
 // `scored` is the word's folded bytes, after the two that come before them.
@@ -182,12 +180,7 @@ test "the labeler agrees with a plain one" (
   }
 
   model = Model.train(taught)
-  scores = layout.build(Map.of(taught, sample => {
-    var counts = Counts.new()
-    counts.learn(sample.text)
-    (sample.language, counts)
-  }))
-
+  scores = tables_of(taught.map(sample => sample.text))
   for i in 0..12 {
     message = damaged_text(taught.size, Int(seed) * 12 + i)
     bits = if i == 0 { penalty } else { 9 + i }

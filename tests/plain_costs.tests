@@ -2,11 +2,8 @@
 // code or constant with them.
 import random
 import unicode
-import ../src/tables { Tables }
-import ../src/training/counts { Counts }
-import ../src/training/layout
 import ./helpers/generators { alphabets, written_in }
-import ./helpers/models { languages }
+import ./helpers/models { languages, tables_of }
 
 // Every run of three bytes in a sample of lower-case words, for both ways to type an accent.
 fn runs_in(sample: Str) -> List<[u8; 3]> {
@@ -48,14 +45,6 @@ fn unknown_chance(all: [List<[u8; 3]>], before: u8, byte: u8) -> F64 {
 // The cost is the chance in eighths of a bit, to the nearest one that a row can hold.
 fn is_cost_of(cost: u8, likelihood: F64) -> Bool {
   (F64(cost) - (-8.0 * likelihood.log2()).clamp(0.0, 254.0)).abs() <= 0.500_001
-}
-
-fn tables_of(texts: [Text]) -> Tables {
-  layout.build(Map.of_pairs(List.filled_by(texts.size, i => {
-    var counts = Counts.new()
-    counts.learn(texts[i])
-    ("{i}", counts)
-  })))
 }
 
 // Two times in three, a byte is the sample's own.

@@ -1,15 +1,29 @@
-// Samples, and the models that are trained on them.
+// Samples, and the models and tables that are trained on them.
 import ../../made_up
 import ../../spotter { Model, Sample }
+import ../../src/tables { Tables }
+import ../../src/training/counts { Counts }
+import ../../src/training/layout
 
 pub const languages: List<made_up.Language> = made_up.languages()
 
-pub fn samples(count: Size) -> List<Sample> {
-  languages[..count].map(each => Sample { language: each.name, text: each.text(300, 0) })
+pub fn samples(count: Size, words: Size = 300) -> List<Sample> {
+  languages[..count].map(each => Sample { language: each.name, text: each.text(words, 0) })
 }
 
-pub fn model_of(count: Size) -> Model {
-  Model.train(samples(count)) catch e { panic("{e}") }
+pub fn model_of(count: Size, words: Size = 300) -> Model {
+  Model.train(samples(count, words)) catch e { panic("{e}") }
+}
+
+pub fn counts_of(text: Str) -> Counts {
+  var counts = Counts.new()
+  counts.learn(text)
+  counts
+}
+
+// Each text is the sample of one language.
+pub fn tables_of(texts: [Str]) -> Tables {
+  layout.build(Map.of_pairs(List.filled_by(texts.size, i => ("{i}", counts_of(texts[i])))))
 }
 
 pub const english = Sample {
