@@ -1,20 +1,24 @@
+import ./tests/helpers/answers { described }
 import ./tests/helpers/models { languages, model_of }
-
-fn Model.pieces(self, text: Str) -> List<(Text, Text)> {
-  @label(text).spans.map(span => (copy @name(span.label), copy text[span.start..span.end]))
-}
 
 fn one(language: Str, text: Str) -> Sample { Sample { language, text } }
 
 test "each of eleven languages is found where it begins" {
-  parts = languages.map(language => (language.name, language.text(8, 1) + ". "))
-  expect model_of(11, words: 600).pieces(parts.map(part => part.1).join("")) == parts
+  var message = "", expected = List<Text>()
+  for language in languages {
+    (start, phrase) = (message.size, language.text(8, 1))
+    message.add(phrase + ". ")
+    letters = phrase.replace(" ", "").char_count()
+    expected.push("{language.name} {start}..{message.size} ({letters})")
+  }
+
+  expect described(model_of(11, words: 600), message) == expected.join(", ")
 }
 
 test "an empty message has no spans, and one with no letters is unknown" {
   model = model_of(2, words: 600)
-  expect model.pieces("") == []
-  expect model.pieces("082 555-0100 !?") == [("unknown", "082 555-0100 !?")]
+  expect described(model, "") == ""
+  expect described(model, "082 555-0100 !?") == "unknown 0..15 (0)"
 }
 
 test "a span is returned as soon as the delay has passed" {
@@ -80,10 +84,10 @@ test "a very high penalty makes the switches late" {
 test "only whitespace ends a word, so a language can hide behind an emoji or a symbol" {
   model = Model.train([one("A", "abab ".repeat(200)), one("B", "kiki ".repeat(200))])
   before = "abab abab abab abab"
-  expect model.pieces("{before} kiki") == [("A", "{before} "), ("B", "kiki")]
+  expect described(model, "{before} kiki") == "A 0..20 (16), B 20..24 (4)"
   joined = "{before}{each("😭", "©", ",")}kiki"
   expect model.label(joined).shares == model.label("{before}kiki").shares
-  expect model.pieces(joined).all(piece => piece.0 != "B")
+  expect not described(model, joined).contains("B")
 }
 
 test "a few words can't switch between close relatives, if the penalty is high" {
@@ -99,7 +103,7 @@ test "a few words can't switch between close relatives, if the penalty is high" 
 test "samples that name the same language are learned together" {
   model = Model.train([one("A", "aba aba"), one("B", "kik kik"), one("A", "ono ono")])
   expect model.languages == ["A", "B"]
-  expect model.pieces("aba aba ono ono ono") == [("A", "aba aba ono ono ono")]
+  expect described(model, "aba aba ono ono ono") == "A 0..19 (15)"
 }
 
 test "samples that can't make a model are refused" {

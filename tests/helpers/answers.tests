@@ -2,11 +2,14 @@
 import random
 import ../../spotter { Conversation, Counselor, Model, Report, Routing, Span }
 
-// A message's spans on one line, each with its number of letters.
-pub fn described(model: Model, message: Str) -> Text {
-  model.label(message).spans
-    .map(span => "{model.name(span.label)} {span.start}..{span.end} ({span.letters})")
-    .join(", ")
+// A message's spans on one line, each with its number of letters. They have to be the same whether
+// it's sent whole or one byte at a time.
+pub fn described(model: Model, message: [u8]) -> Text {
+  var conversation = Conversation.new(model), spans = List<Span>()
+  for byte in message { spans.append(conversation.push([byte])) }
+  spans.append(conversation.finish().spans)
+  expect spans == model.label(message).spans
+  spans.map(span => "{model.name(span.label)} {span.start}..{span.end} ({span.letters})").join(", ")
 }
 
 // Who would take a message, if the only counselor is P, who reads English.
