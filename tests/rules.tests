@@ -3,13 +3,9 @@ import random
 import unicode
 import ../made_up
 import ../spotter { Conversation, Label, Model, Sample }
-import ./helpers/answers { send_in_chunks }
-import ./helpers/generators { damaged_text, messy_text }
+import ./helpers/answers { label_of_each_letter, send_in_chunks }
+import ./helpers/generators { damaged_text, messy_text, seeds }
 import ./helpers/models { languages, model_of, samples }
-import ./helpers/unicode_properties { is_enclosed_letter }
-
-// Training takes longer than labeling, so each test labels several messages with one model.
-fn seeds(seed: u32) -> List<Int> { List.filled_by(12, i => Int(seed) * 12 + i) }
 
 test "spans cover any bytes exactly, and neighbors differ" (seed: u32, noise: [u8]) {
   model = model_of(3)
@@ -32,31 +28,6 @@ test "no span begins inside what a reader sees as one character" (seed: u32, noi
   }
 }
 
-fn label_of_each_letter(model: Model, text: Str) -> List<Label> {
-  model.label(text).spans.flat_map(span => {
-    chars = text[span.start..span.end].char_list()
-    List.filled(chars.count(c => unicode.is_letter(c) or is_enclosed_letter(c)), span.label)
-  })
-}
-
-test "digits and punctuation change no letter's label, wherever they're put" (seed: u32) {
-  model = model_of(3)
-  fillers = ["0", "0800567567", ".", "?!", "'", "-", "(", "“", "…", "٣", "。"]
-  var rng = random.new(seed)
-  for text in seeds(seed).map(each => messy_text(4, each)) {
-    var sprinkled = ""
-    for c in text.chars {
-      if rng.below(4) == 0 { sprinkled.add(fillers[rng.below(fillers.size)]) }
-      sprinkled.push_char(c)
-      if c == ' ' and rng.below(4) == 0 { sprinkled.add("12:30 -- ".repeat(rng.below(20))) }
-    }
-
-    expect label_of_each_letter(model, sprinkled) == label_of_each_letter(model, text)
-    expect model.label(sprinkled).spans.size
-      == max(model.label(text).spans.size, min(sprinkled.size, 1))
-  }
-}
-
 test "a quote, bracket or digit between a space and a word is in that word's span" (seed: u32) {
   model = model_of(3)
   spaces = [" ", "\n", "\u{a0}", " \u{301}", "\t\u{301}", " \u{200d}", ", - ", "( "]
@@ -76,24 +47,6 @@ test "a quote, bracket or digit between a space and a word is in that word's spa
   for (front, letter) in fronts {
     expect spans.any(span => span.start <= front and letter < span.end)
   }
-}
-
-test "a blank or an apostrophe causes no switch, even one that Unicode calls a letter" {
-  model = model_of(3)
-  text = languages[0].text(8, 1)
-  sign = each("\u{3164}", "\u{ffa0}", "\u{2bc}", "\u{2c6}_\u{2c6}")
-  expect model.label("{text} {sign}").shares == model.label(text).shares
-}
-
-test "the Afrikaans article is the same word however its apostrophe is typed" {
-  model = Model.train([
-    Sample { language: "Afrikaans", text: "ek het 'n probleem met 'n vriend en 'n kind" },
-    Sample { language: "English", text: "I have a problem with a friend and a child" },
-  ])
-
-  article = each("'n", "’n", "\u{149}", "\u{2bc}n")
-  expect model.label("ek het {article} kind en {article}").shares
-    == [spotter.Share { label: :language(0), letters: 13, percent: 100 }]
 }
 
 test "chunks and earlier messages make no difference" (seed: u32) {

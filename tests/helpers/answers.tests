@@ -1,6 +1,8 @@
 // Ways to send a message, and to get an answer that's easy to compare.
 import random
-import ../../spotter { Conversation, Counselor, Model, Report, Routing, Span }
+import unicode
+import ../../spotter { Conversation, Counselor, Label, Model, Report, Routing, Span }
+import ./unicode_properties { is_enclosed_letter }
 
 // A message's spans on one line, each with its number of letters. They have to be the same whether
 // it's sent whole or one byte at a time.
@@ -31,4 +33,11 @@ pub fn send_in_chunks(edit conversation: Conversation, message: [u8], seed: Int)
 
   report = conversation.finish()
   Report { spans: spans + report.spans, shares: report.shares }
+}
+
+pub fn label_of_each_letter(model: Model, text: Str) -> List<Label> {
+  model.label(text).spans.flat_map(span => {
+    chars = text[span.start..span.end].char_list()
+    List.filled(chars.count(c => unicode.is_letter(c) or is_enclosed_letter(c)), span.label)
+  })
 }

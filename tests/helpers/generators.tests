@@ -57,3 +57,6 @@ pub fn damaged_text(count: Size, seed: Int) -> List<u8> {
 
   bytes
 }
+
+// Training takes longer than labeling, so each test labels several messages with one model.
+pub fn seeds(seed: u32) -> List<Int> { List.filled_by(12, i => Int(seed) * 12 + i) }
