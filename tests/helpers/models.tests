@@ -35,3 +35,5 @@ pub const zulu = Sample {
   language: "isiZulu",
   text: "ngicela ungisize, ngidinga ukukhuluma nomuntu. Ngiyabonga",
 }
+
+pub fn sample_of(language: Str, text: Str) -> Sample { Sample { language, text } }

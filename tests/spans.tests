@@ -1,7 +1,59 @@
-// Where a span begins, in cases that were worked out by hand.
-import ../spotter { Conversation, Share }
+// How spans cover a message, and where each begins.
+import random
+import unicode
+import ../spotter { Conversation, Label, Share }
 import ./helpers/answers { described }
+import ./helpers/generators { damaged_text, messy_text, seeds }
+import ./helpers/models { languages, model_of }
 import ./helpers/shorthand { one_word_model }
+
+test "spans cover any bytes exactly, and neighbors differ" (seed: u32, noise: [u8]) {
+  model = model_of(3)
+  for message in seeds(seed).map(each => damaged_text(4, each)) + [copy noise] {
+    var covered = 0, before: Label? = none
+    for span in model.label(message).spans {
+      expect span.start == covered and span.end > span.start and span.label != before
+      (covered, before) = (span.end, span.label)
+    }
+
+    expect covered == message.size
+  }
+}
+
+test "an empty message has no spans, and one with no letters is unknown" {
+  model = model_of(2, words: 600)
+  expect described(model, "") == ""
+  expect described(model, "082 555-0100 !?") == "unknown 0..15 (0)"
+}
+
+test "no span begins inside what a reader sees as one character" (seed: u32, noise: Text) {
+  model = model_of(3)
+  for text in seeds(seed).map(each => messy_text(4, each)) + [noise] {
+    expect model.label(text).spans
+      .all(span => unicode.grapheme_start(text, span.start) == span.start)
+  }
+}
+
+test "a quote, bracket or digit between a space and a word is in that word's span" (seed: u32) {
+  model = model_of(3)
+  spaces = [" ", "\n", "\u{a0}", " \u{301}", "\t\u{301}", " \u{200d}", ", - ", "( "]
+  openers = "\"'(«“[7٣".char_list()
+  var rng = random.new(seed), text = "", fronts = List<(Int, Int)>()
+  for i in 0..40 {
+    text.add(spaces[rng.below(spaces.size)])
+    front = text.size
+    for _ in 0..1 + rng.below(3) { text.push_char(openers[rng.below(openers.size)]) }
+    fronts.push((front, text.size))
+    text.add(languages[rng.below(4)].text(1 + rng.below(6), Int(seed) + i))
+  }
+
+  spans = model.label(text).spans
+  expect spans.size > 1
+    and spans.all(span => unicode.grapheme_start(text, span.start) == span.start)
+  for (front, letter) in fronts {
+    expect spans.any(span => span.start <= front and letter < span.end)
+  }
+}
 
 test "an opening quote goes with the words that it opens, and the shares are of letters" {
   model = one_word_model(6)
