@@ -1,10 +1,10 @@
 // Models whose samples are in more than one alphabet.
 import random
 import ../made_up
-import ../spotter { Model, Sample }
+import ../spotter { Conversation, Counselor, Model, Sample }
 import ./helpers/answers { described, routed }
 import ./helpers/generators { alphabets, written_in }
-import ./helpers/models { english, languages, zulu }
+import ./helpers/models { english, languages, sample_of, zulu }
 
 const russian = Sample { language: "Russian", text: "мне нужна помощь" }
 const greek = Sample { language: "Greek", text: "χρειάζομαι βοήθεια" }
@@ -49,6 +49,38 @@ test "a language can have samples in two alphabets" {
   model = Model.train([english, Sample { ..russian, language: "English" }])
   expect described(model, "please help me мне нужна помощь") == "English 0..45 (26)"
   expect described(model, "ngicela ungisize") == "unknown 0..16 (15)"
+}
+
+test "a language in two alphabets is one language, in the shares and in routing" {
+  model = Model.train([
+    sample_of("Serbian", "molim vas pomozite mi"),
+    sample_of("Serbian", "молим вас помозите ми"),
+    english,
+  ])
+
+  mixed = "molim vas помозите ми"
+  expect described(model, mixed) == "Serbian 0..31 (18)"
+
+  var conversation = Conversation.new(model)
+  for message in [mixed, "please help me"] {
+    _ = conversation.push(message)
+    _ = conversation.finish()
+  }
+
+  expect conversation.shares().map(share => "{model.name(share.label)} {share.percent}%")
+    == ["Serbian 60%", "English 40%"]
+  routing = conversation.route([
+    Counselor { name: "P", languages: ["English"] },
+    Counselor { name: "Q", languages: ["Serbian"] },
+  ])
+
+  expect routing.team.map(member => member.name) == ["Q", "P"]
+}
+
+test "a Japanese sample doesn't make Korean count as Japanese" {
+  model = Model.train([english, sample_of("Japanese", "助けてください。誰かと話したいです")])
+  expect described(model, "please help me 助けてください 도와주세요")
+    == "English 0..15 (12), Japanese 15..37 (7), unknown 37..52 (5)"
 }
 
 fn sample_in(alphabet: Str, language: made_up.Language, words: Size) -> Sample {

@@ -4,6 +4,7 @@ import ../made_up
 import ../spotter { Label, Model, Sample }
 import ./helpers/answers { described, label_of_each_letter }
 import ./helpers/models { languages, model_of, sample_of, samples }
+import ./helpers/shorthand { one_word_model }
 
 test "each of eleven languages is found where it begins" {
   var message = "", expected = List<Text>()
@@ -77,6 +78,13 @@ test "a higher penalty passes over a short phrase" {
   text = "{languages[0].text(20, 1)} {languages[1].text(3, 1)} {languages[0].text(20, 2)}"
   expect model.label(text).spans.size == 3
   expect model.label(text, switch_penalty: 1000).spans.size == 1
+}
+
+test "the lowest penalty finds one word, and the highest leaves a short mixed message unknown" {
+  model = one_word_model(6)
+  message = "ababa ababa cdcdc ababa ababa"
+  expect described(model, message, penalty: 10) == "A 0..12 (10), B 12..18 (5), A 18..29 (10)"
+  expect described(model, message, penalty: 1000) == "unknown 0..29 (25)"
 }
 
 test "a very high penalty makes the switches late" {

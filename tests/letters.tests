@@ -21,6 +21,13 @@ test "the Greek mu is a letter, and so is one in a drawn face" {
   expect described(model, `ababa ababa ¯\_(ツ)_/¯`) == "A 0..12 (10), unknown 12..25 (1)"
 }
 
+test "other letters that are typed as units are still letters" {
+  model = one_word_model(6)
+  expect described(model, "ababa ababa 5ℓ") == "A 0..12 (10), unknown 12..16 (1)"
+  expect described(model, "ababa ababa 10\u{3a9}") == "A 0..12 (10), unknown 12..16 (1)"
+  expect described(model, "ababa ababa 39ᵒ") == "A 0..12 (10), unknown 12..17 (1)"
+}
+
 // The keys of a Western keyboard beyond ASCII, less its spaces and its real letters, which are
 // those that have an upper case of their own alphabet.
 fn signs() -> List<Char> {

@@ -89,6 +89,16 @@ test "a word of the open message counts once its label is final" {
   expect ask(conversation, "P:A Q:B") == "team [Q, P]; needs B 85, A 10"
 }
 
+test "text with no whitespace counts once its first piece's label is final" {
+  var conversation = conversation_of([])
+  _ = conversation.push("ab".repeat(256))
+  expect conversation.current_label() is none
+  expect ask(conversation, "P:A") == "team []; doubtful"
+  _ = conversation.push("a")
+  expect conversation.current_label() == :language(0)
+  expect ask(conversation, "P:A") == "team [P]; needs A 32"
+}
+
 test "a counselor may list no language, or one twice" {
   conversation = conversation_of(["2A 3B"])
   expect ask(conversation, "P: Q:AA R:B") == "team [R, Q]; needs B 15, A 10"

@@ -1,16 +1,23 @@
 // Ways to send a message, and to get an answer that's easy to compare.
 import random
 import unicode
-import ../../spotter { Conversation, Counselor, Label, Model, Report, Routing, Span }
+import ../../spotter {
+  Conversation, Counselor, Label, Model, Report, Routing, Span, SwitchPenalty,
+  default_switch_penalty,
+}
 import ./unicode_properties { is_enclosed_letter }
 
 // A message's spans on one line, each with its number of letters. They have to be the same whether
 // it's sent whole or one byte at a time.
-pub fn described(model: Model, message: [u8]) -> Text {
-  var conversation = Conversation.new(model), spans = List<Span>()
+pub fn described(
+  model: Model,
+  message: [u8],
+  penalty: SwitchPenalty = default_switch_penalty,
+) -> Text {
+  var conversation = Conversation.new(model, penalty), spans = List<Span>()
   for byte in message { spans.append(conversation.push([byte])) }
   spans.append(conversation.finish().spans)
-  expect spans == model.label(message).spans
+  expect spans == model.label(message, penalty).spans
   spans.map(span => "{model.name(span.label)} {span.start}..{span.end} ({span.letters})").join(", ")
 }
 
