@@ -45,11 +45,9 @@ SPEC.md and README.md don't give these.
 - Of equal shares, the unknown one comes last. A share that rounds to 0 is still listed.
 
 ### Training
-- Samples that name the same language are learned together, each alphabet by itself. Training is
-  refused if there are no samples, more than eleven languages, a language with no letters, or one
-  named "unknown".
-- A sample's alphabet is the one that has the most of its letters, by their bytes. Chinese characters
-  and Japanese kana count as one alphabet.
+- A sample's alphabet is the one that has the most of its letters, by their bytes. Chinese
+  characters and Japanese kana count as one alphabet. Each alphabet is learned by itself.
+- A language with no letters is reported only if the samples have no other fault.
 - A language's samples in a second alphabet are strays if another language has over ten times as
   much in it. They're learned, but have no say in what unknown text looks like.
 

@@ -1,10 +1,16 @@
 # spotter
-Marks where a message changes language, as its bytes arrive. You give it sample texts for up to
-eleven languages. It returns labeled spans and each language's share, in constant memory for each
-conversation. It was made for a helpline, so it also finds the counselors who can read it all.
+This package marks where a message changes language, as the message's bytes arrive. It was made for
+a South African helpline, where people may move between languages in one message, and the portal
+wants a counselor who can read it all.
 
-## Using it
-Add this folder to your project with `stet add PATH local/spotter`, and then:
+You train it on sample texts in up to eleven languages. It then divides each message into *spans*,
+and labels each span with one of those languages, or as unknown. It also gives each language's
+*share* of the letters, and finds the smallest team of counselors who can read the conversation. A
+conversation takes the same memory however long it goes on.
+
+## Labeling a message
+Add this package to your Stet project with `stet add PATH local/spotter`, where PATH is this folder.
+Then save this program as src/main.stet, and run it with `stet run src/main.stet`.
 
 ```stet
 import local/spotter { Conversation, Counselor, Model, Sample }
@@ -37,6 +43,9 @@ fn main() {
   if routing.is_doubtful { Console.print("Ask which language they prefer") }
 }
 ```
+
+It prints the two spans, the two shares and the counselor to call.
+
 ```text
 0..16 English
 16..32 isiZulu
@@ -45,24 +54,43 @@ English 42%
 Call Sipho
 ```
 
+Offsets are in bytes, and shares are of letters. For a longer example, run
+`stet run demo/main.stet` in this folder.
+
+## The calls
 | Call | What it does |
 |-|-|
 | `Model.train(samples)` | Builds the score tables, which all conversations then share. |
-| `Conversation.new(model, switch_penalty)` | The penalty is optional: 10 to 1,000 bits, and 14 by default. Raise it for fewer switches, which also come later. See Limits, below. |
-| `conversation.push(chunk)` | Takes more bytes, and returns the spans that have ended. They are never revised. |
-| `conversation.current_label()` | The label of the span that's still open, once that's decided. |
-| `conversation.finish()` | Ends the message, and returns its remaining spans and its shares. |
-| `conversation.shares()` | The shares of all the finished messages together. |
-| `conversation.route(roster, overlook, present)` | Who should take the conversation. See Routing, below. |
+| `model.languages` | Lists the languages, in the order that the samples first name them. |
 | `model.label(text)` | Returns all the spans and shares of one whole message. |
-| `model.name(label)` | A label's language, or "unknown". |
+| `model.name(label)` | Returns a label's language, or "unknown". |
+| `Conversation.new(model, switch_penalty)` | Begins one person's conversation. The penalty is optional. |
+| `conversation.push(chunk)` | Takes more bytes, and returns the spans that have ended. They are never revised. |
+| `conversation.current_label()` | Returns the label of the span that's still open, once that's decided. |
+| `conversation.finish()` | Ends the message, and returns its remaining spans and its shares. |
+| `conversation.shares()` | Returns the shares of all the finished messages together. |
+| `conversation.route(roster, overlook, present)` | Says who should take the conversation. See Routing, below. |
 
-Offsets are in bytes, and shares are of letters. demo/main.stet is a longer example, which
-`stet build demo/main.stet -o tmp/demo` builds. No real language comes with the package, but
-made_up.stet invents some for your tests.
+The switch penalty is how much evidence it takes to change language. It can be from 10 to 1,000
+bits, and is 14 by default. Raise it for fewer switches, which also come later.
 
-**Where a span begins.** A message's first span begins at 0. Each later one begins just after the
-last whitespace before its first word, so it has whatever is typed against the front of that word:
+## Choosing samples
+No real language comes with the package, but made_up.stet invents some for your tests.
+- **Give enough text.** Each language needs at least a few thousand letters of the kind of text that
+  you expect. Samples that name the same language are learned together.
+- **Give each language about as much.** One with a much smaller sample loses text to its relatives.
+- **Keep each sample to one alphabet.** Take out any quotation in another, since a few words of it
+  can claim that whole alphabet for the sample's language. If a language is written in two
+  alphabets, give it a sample for each.
+- **Different samples may be in different alphabets.** Text in each is labeled about as it would be
+  without the samples in the others.
+
+Training fails with a `TrainingError` if there are no samples, if they name more than eleven
+languages, if a language has no letters, or if one is named "unknown".
+
+## Where a span begins
+A message's first span begins at 0. Each later one, whatever its label, begins just after the last
+whitespace before its first word. So it has whatever is typed against the front of that word:
 quotes, brackets, apostrophes, digits, emoji, even bytes that aren't valid text. In
 `help me, - (ndicela uncedo)`, the second span is `(ndicela uncedo)`. The earlier span keeps the
 whitespace, what's typed against its own last word, and anything with no letters that stands alone.
@@ -70,34 +98,6 @@ Quotes and brackets aren't matched in pairs. There are two exceptions:
 - If the label changes inside a long run with no whitespace, the span begins at its first letter.
 - An accent, a joiner or a skin tone that's typed straight after a space makes one character with
   it. A span never splits a character, so it begins after that.
-
-**Samples.** Give each language at least a few thousand letters of the kind of text that you expect,
-and about as much as the others. A language with a much smaller sample loses text to its relatives.
-Take out any quotation in another alphabet, since a few words of it can claim that whole alphabet
-for the sample's language. A language with no sample is usually unknown, but one that's close to a
-sampled language is taken for it, as Dutch is for Afrikaans, and French and Italian often are for
-English. One or two words alone are often unknown.
-
-Samples may be in different alphabets. Text in each is labeled about as it would be without the
-samples in the others. If a language is written in two alphabets, give it a sample for each.
-
-**Limits.** Only whitespace ends a word. Punctuation, emoji and other symbols don't, so
-`thanks,ngiyabonga` and `thanks😭ngiyabonga` are each one word with one label, and a language can
-hide behind any of them that has no space. One isiXhosa word after an English sentence was found 82%
-of the time after a space, and 45% after `😭` with no space.
-
-A high penalty doesn't only give fewer switches. It also makes them late, since a word's label is
-final after 15 more words, and the evidence for a switch can take longer than that to gather. With
-Afrikaans at words 300 to 500 of an English message, the span was right at a penalty of 100, but ran
-from 321 to 530 at 500, and from 371 to 581 at 1,000.
-
-Styled letters, such as `𝐛𝐨𝐥𝐝`, `ｗｉｄｅ`, `ⓡⓘⓝⓖⓔⓓ`, `🅂🅀🅄🄰🅁🄴` or `⒫⒜⒭⒠⒩`, count as letters but
-aren't read as plain ones, so they're unknown unless a sample has them. The five that are also emoji
-(Ⓜ 🅰 🅱 🅾 🅿) don't count.
-
-`º`, `ª` and the micro sign `µ` are skipped as `°` is, in samples too. The Greek letter mu counts,
-and so do `ℓ`, `Ω` and `ᵒ`, so `5ℓ`, `10Ω` and `39ᵒ` can each make an unknown span. So can a real
-letter in a drawn face, such as `¯\_(ツ)_/¯`.
 
 ## Routing
 Call `route` at any moment, with the counselors who are free, in your order of preference. It counts
@@ -119,6 +119,27 @@ It fails with a `RoutingError` that names the fault: `:repeated_name` for two co
 name, `:no_such_language` for one that the model lacks, or `:not_on_roster` for the present
 counselor. Names match exactly, and "unknown" is no language. NOTES.md says how ties are broken.
 
+## Limits
+- **Short text.** One or two words alone are often unknown.
+- **Languages with no sample.** These are usually unknown, but one that's close to a sampled
+  language is taken for it, as Dutch is for Afrikaans, and French and Italian often are for English.
+- **Words with no space between them.** Only whitespace ends a word. Punctuation, emoji and other
+  symbols don't, so `thanks,ngiyabonga` and `thanks😭ngiyabonga` are each one word with one label,
+  and a language can hide behind any of them that has no space. One isiXhosa word after an English
+  sentence was found 82% of the time after a space, and 45% after `😭` with no space.
+- **High penalties.** These make switches late as well as fewer, since a word's label is final after
+  15 more words, and the evidence for a switch can take longer than that to gather. With Afrikaans
+  at words 300 to 500 of an English message, the span was right at a penalty of 100, but ran from
+  321 to 530 at 500, and from 371 to 581 at 1,000.
+- **Styled letters.** Those such as `𝐛𝐨𝐥𝐝`, `ｗｉｄｅ`, `ⓡⓘⓝⓖⓔⓓ`, `🅂🅀🅄🄰🅁🄴` or `⒫⒜⒭⒠⒩` count as letters
+  but aren't read as plain ones, so they're unknown unless a sample has them. The five that are also
+  emoji (Ⓜ 🅰 🅱 🅾 🅿) don't count.
+- **Letters that are typed as signs.** `º`, `ª` and the micro sign `µ` are skipped as `°` is, in
+  samples too. The Greek letter mu counts, and so do `ℓ`, `Ω` and `ᵒ`, so `5ℓ`, `10Ω` and `39ᵒ` can
+  each make an unknown span. So can a real letter in a drawn face, such as `¯\_(ツ)_/¯`.
+- **Size.** Only a word's first 128 bytes are scored. A conversation panics if it's given more than
+  2^56 bytes in all, which would take over twenty years at full speed.
+
 ## How it works
 Each run of three bytes in a word has a row of one-byte costs: one for each language, and one for
 unknown text. One vector addition scores them all. After each word, a Viterbi search extends the
@@ -127,7 +148,8 @@ When that begins a span, the labelings that disagree are dropped, since they nev
 out of it.
 
 Unknown text is scored as a blur of the languages that share an alphabet. Training works out which
-alphabet each run fits best, so labeling does no more work for several than for one.
+alphabet each run fits best, so labeling does no more work for several than for one. The code that
+builds the tables is in src/training, and the rest of src labels and routes.
 
 On one core of a 2 GHz Xeon, bench/main.stet labels 70 to 100 MB a second, and trains on 840 KB in
 under 0.2 s.
@@ -136,7 +158,10 @@ Routing works out the best team for every set of the conversation's languages, e
 smaller sets. With all eleven and a roster of 10,000, that takes under 15 ms.
 
 ## What's proved, and what's tested
-**Proved,** for any model and any bytes, however they're cut into chunks:
+`stet prove` checks the proofs, and `stet test --scripts` runs the tests.
+
+### Proved of labeling
+These hold for any model and any bytes, however they're cut into chunks.
 - A message's spans cover it in order, with no gap or overlap, and none is empty. Neighbors have
   different labels, and each label is unknown or one of the model's languages.
 - No span splits a UTF-8 character, and a switch has letters on both sides.
@@ -156,7 +181,8 @@ smaller sets. With all eleven and a roster of 10,000, that takes under 15 ms.
 - `push`, `finish`, `shares`, `route` and `label` always return. The one exception is checked on
   each call: a conversation panics if it's given more than 2^56 bytes in all.
 
-**Proved of routing,** for any conversation and any roster:
+### Proved of routing
+These hold for any conversation and any roster.
 - The letters that count are those of the finished messages, and those of the open message that
   already have their label. Words that are still waiting for one don't count.
 - Each counted letter is read by a member of the team, reported as missed, or reported as unknown,
@@ -170,19 +196,21 @@ smaller sets. With all eleven and a roster of 10,000, that takes under 15 ms.
 - A roster is refused just when it has one of the three faults.
 - Asking changes nothing, since the compiler only lets `route` read the conversation.
 
+### Where the proofs stop
 The claims are in spotter.stet, with routing's terms in src/routing.stet, and proved.stet draws laws
 about whole messages from them. They trust Stet's own libraries. A program that imports the package
 proves some of them again, which adds a minute or two to its first `stet prove`.
 
-**Where the proofs stop.** They don't say that a label is the right one: a search that called
-everything unknown, ignored the penalty or swapped two languages would satisfy them. Routing goes by
-the labels, so it isn't proved that the team can read what the person really wrote.
+The proofs don't say that a label is the right one: a search that called everything unknown, ignored
+the penalty or swapped two languages would satisfy them. Routing goes by the labels, so it isn't
+proved that the team can read what the person really wrote.
 
 The proofs also trust src/characters.stet to say which characters are letters, accents and spaces,
 which letter `ŉ` and its like stand for, what joins a space, and where a long word may be cut. Tests
 check how it sorts every character in Unicode.
 
-**Only tested,** mostly on generated messages in made-up languages:
+### Only tested
+Most of these are tried on generated messages in made-up languages.
 - No span splits what a reader sees as one character, such as a joined emoji, a Korean syllable
   typed in parts or a space with an accent on it.
 - Digits and punctuation beyond ASCII, such as `“` and `«`, change no label, and go with the word
