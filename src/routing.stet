@@ -250,15 +250,15 @@ fn choose_team(
   unread = set_where(used, each => not can_read(staying, each.language))
   wanted = set_where(used, each => needed.has(each))
   chosen = team.smallest(sets, unread, wanted, letters)
-  positions = positions_of(chosen, sets, letters)
+  joining = positions_of(chosen, sets, letters).map(at => roster[at])
 
-  proof chosen_make_best_team(
+  proof best_sets_make_best_team(
     Problem { roster, used, needed, staying, sets, unread, wanted, letters },
     chosen,
-    positions,
+    joining,
     present,
   )
-  staying + positions.map(at => roster[at])
+  staying + joining
 }
 
 // Where the first counselor with each chosen set is on the roster, with those who read most first.
@@ -269,8 +269,6 @@ fn positions_of(chosen: [LanguageSet], sets: [LanguageSet], letters: [Int]) -> L
   claim terminates
 
   var positions = chosen.map(set => sets.find(set) else panic("it came from the roster"))
-  spec found = positions
   positions.sort_by(at => (-letters_of(sets[at], letters), at))
-  proof order_is_free(found, positions, chosen, sets)
   positions
 }

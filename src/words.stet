@@ -169,7 +169,6 @@ inline fn Reader.read_ascii_letters(edit self, tables: Tables, chunk: [u8], edit
   while at < end {
     invariant are_scores_of(costs, context, tables, bytes)
     invariant bytes == @bytes + chunk[from..at].map(each => each | 0x20)
-    invariant every i in from..at { chunk[i].is_letter() }
 
     byte = chunk[at] | 0x20
     if byte < 'a' or byte > 'z' { break }
@@ -182,7 +181,6 @@ inline fn Reader.read_ascii_letters(edit self, tables: Tables, chunk: [u8], edit
 
   proof reading.more_ascii_letters(@text(), chunk[from..at])
   proof spelling.more_ascii_letters(tables, @text(), chunk[from..at])
-  proof reading.more_bytes(@text(), chunk[from..at])
   @decoder.read_ascii(chunk[from..at])
   @costs = costs
   @letters += at - from
@@ -222,9 +220,8 @@ inline fn Reader.read_other(edit self, tables: Tables, byte: u8) -> Word? {
       @letters += 1
       @add(tables, c.value)
 
-      // These steps spare the prover a long search.
-      prove @is_sound(tables)
-      prove @has_placed(old self, piece)
+      // This step spares the prover a long search.
+      prove @follows(old self, piece, tables) by { cases is_cut }
       piece
     }
   }

@@ -175,33 +175,6 @@ spec fn are_positions_of(positions: [Int], chosen: [LanguageSet], sets: [Languag
     }
 }
 
-proof fn order_is_free(found: [Int], sorted: [Int], chosen: [LanguageSet], sets: [LanguageSet]) {
-  require found.size == sorted.size == chosen.size
-  require every j in 0..chosen.size { sets.get(found[j]) == chosen[j] }
-  require (every at in sorted { found.has(at) }), every at in found { sorted.has(at) }
-  claim are_positions_of(sorted, chosen, sets)
-}
-
-proof fn chosen_make_best_team(
-  problem: Problem,
-  chosen: [LanguageSet],
-  positions: [Int],
-  present: Str?,
-) {
-  spec joining = positions.map(at => problem.roster[at])
-
-  require problem.is_consistent(present), are_positions_of(positions, chosen, problem.sets)
-  require are_best_sets(chosen, problem.sets, problem.unread, problem.wanted, problem.letters)
-
-  claim is_best(problem.staying + joining, problem.roster, problem.used, problem.needed, present)
-
-  prove every j in 0..positions.size {
-    chosen.has(problem.sets[positions[j]]) and joining[j] == problem.roster[positions[j]]
-  }
-
-  best_sets_make_best_team(problem, chosen, joining, present)
-}
-
 proof fn best_sets_make_best_team(
   problem: Problem,
   chosen: [LanguageSet],
@@ -222,15 +195,10 @@ proof fn best_sets_make_best_team(
 
   claim is_best(members, problem.roster, problem.used, problem.needed, present)
 
-  prove sets_would_do(chosen, problem.sets, problem.unread, problem.wanted)
-  prove every i in 0..problem.used.size {
-    team.any_has(chosen, i) == is_read_by(joining, problem.used[i].language)
-  }
-
+  // The members read what whoever stays does, and what the chosen sets do.
   prove every i in 0..problem.used.size {
     is_read_by(members, problem.used[i].language)
-      == (is_read_by(problem.staying, problem.used[i].language)
-        or is_read_by(joining, problem.used[i].language))
+      == (is_read_by(problem.staying, problem.used[i].language) or team.any_has(chosen, i))
   }
 
   // Whoever stays is the first member. A program that imports the package can't find that alone.

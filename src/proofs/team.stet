@@ -140,8 +140,4 @@ proof fn same_roster(
   require are_best_sets(members, a, unread, needed, letters)
   require (every set in a { b.has(set) }), every set in b { a.has(set) }
   claim are_best_sets(members, b, unread, needed, letters)
-
-  prove every other: List<LanguageSet> {
-    sets_would_do(other, a, unread, needed) == sets_would_do(other, b, unread, needed)
-  }
 }
