@@ -1,7 +1,7 @@
 // Turns the bytes of a message, in chunks that may be cut anywhere, into scored words.
 import unicode
 import ./characters
-import ./decoder { Decoder }
+import ./decoder { Character, Decoder }
 import ./limits { max_size }
 import ./reading { open_gap, significant, span_starts }
 import ./spelling { Scored, Spelling, context_after, cost, costs_of, spelled, words_of }
@@ -213,18 +213,32 @@ inline fn Reader.read_other(edit self, tables: Tables, byte: u8) -> Word? {
       @join_to_space(c.value)
       none
     }
-    :letter => {
-      is_cut = @scored >= long_word and characters.can_cut_between(@last, c.value)
-      piece: Word? = if is_cut { @take_word(tables) } else { none }
-      if is_cut { @cut_at = c.start }
-      @letters += 1
-      @add(tables, c.value)
-
-      // This step spares the prover a long search.
-      prove @follows(old self, piece, tables) by { cases is_cut }
-      piece
-    }
+    :letter => @read_letter(tables, c, proof_only((old self).spelling(tables)))
   }
+}
+
+// Takes the letter that was just decoded, and returns any piece of a long word that it cuts off.
+inline fn Reader.read_letter(
+  edit self,
+  tables: Tables,
+  c: Character,
+  before: ProofOnly<Spelling>,
+) -> Word? {
+  spec after = before.then(tables, c.value)
+
+  proved require characters.kind(c.value) is :letter
+    and @is_scored(tables)
+    and 0 <= @letters < max_size
+  proved require (@bytes, @letters, @last) == (before.bytes, before.letters, before.last)
+  claim @is_scored(tables) and (@bytes, @letters, @last) == (after.bytes, after.letters, after.last)
+  claim after.words == before.words + unplaced(result)
+
+  is_cut = @scored >= long_word and characters.can_cut_between(@last, c.value)
+  piece: Word? = if is_cut { @take_word(tables) } else { none }
+  if is_cut { @cut_at = c.start }
+  @letters += 1
+  @add(tables, c.value)
+  piece
 }
 
 // Ends any word at the whitespace that was just decoded.
